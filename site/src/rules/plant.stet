@@ -1,0 +1,55 @@
+// The server room and the equipment that cools it.
+import ./air { Air, Pressure, Temperature, heat_per_tenth_degree, saturated, sea_level }
+import ./limits { Band, Guideline, Limits }
+
+pub type ServerHeat = Int where 1 <= it <= 500_000
+pub type ChillerCapacity = Int where 0 <= it <= 1_000_000
+pub type Rise = Int where 30 <= it <= 250
+pub type LeastOutsideAir = Int where 0 <= it <= 500
+pub type CoilTemperature = Temperature where 10 <= it <= 200
+
+// What the engineer enters, apart from the weather.
+pub data Design {
+  pressure: Pressure = sea_level,
+  // In kilowatts, as is the chiller's capacity.
+  heat: ServerHeat = 1000,
+  // How much the servers warm the air, in tenths of a degree.
+  rise: Rise = 120,
+  limits: Limits = Guideline.recommended_2008.limits(),
+  // In thousandths of the airflow. It keeps the room fresh, and under pressure.
+  least_outside_air: LeastOutsideAir = 100,
+  has_evaporator: Bool = true,
+  chiller_capacity: ChillerCapacity = 1200,
+  coldest_coil: CoilTemperature = 70,
+}
+
+// The heat that each kilogram of air picks up from the servers.
+pub fn Design.heat_gain(self) -> Int { heat_per_tenth_degree * @rise }
+
+// Servers add heat and no water, so the return air is the supply, only warmer.
+pub fn Design.return_air(self, supply: Air) -> Air {
+  require supply.temperature <= 450
+
+  Air { ..supply, temperature: supply.temperature + @rise }
+}
+
+// The air that touches the coil, when that's as cold as it gets.
+pub fn Design.coil_surface(self) -> Air { saturated(@coldest_coil, @pressure) }
+
+// A design, with the parts that are slow to work out. A chart asks it about thousands of weathers.
+pub type Plant {
+  pub readonly design: Design,
+  pub readonly bands: List<Band>,
+  pub readonly coil_surface: Air,
+}
+  claim @coil_surface == @design.coil_surface()
+  claim every band in @bands { band.driest <= band.dampest }
+  claim every supply: Air {
+    @design.limits.allow(supply, @design.pressure) == any band in @bands { band.holds(supply) }
+  }
+
+pub fn Plant.new(design: Design) -> Plant {
+  claim result.design == design
+
+  Plant { design, bands: design.limits.bands(design.pressure), coil_surface: design.coil_surface() }
+}
