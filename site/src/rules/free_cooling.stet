@@ -1,0 +1,79 @@
+// Looks for a way to meet the limits by mixing and evaporation alone.
+import ./air { Air, heat_per_tenth_degree }
+import ./limits { Band }
+import ./plant { Design, Plant }
+import ./setting { Blend, Setting, runs_free }
+
+// Takes the supply temperature that needs the least water, and the coolest if several need none.
+pub fn find(plant: Plant, outside: Air) -> Setting? {
+  claim if result is some(found) { runs_free(plant.design, outside, found) }
+  claim if result is none {
+    every other: Setting { not runs_free(plant.design, outside, other) }
+  }
+
+  var best: Setting? = none
+  for at, band in plant.bands {
+    invariant if best is some(found) { runs_free(plant.design, outside, found) }
+    invariant if best is none {
+      every tried in plant.bands[..at] { find_in(tried, plant.design, outside) is none }
+    }
+
+    setting = find_in(band, plant.design, outside) else continue
+    if setting.wetting(outside) == 0 { return setting }
+    if best is some(leader) and not uses_less_water(setting, leader, outside) { continue }
+    best = setting
+  }
+
+  best
+}
+
+// Only the driest supply that could work needs trying. Any more water would cool the air further,
+// and so close the outside damper further.
+fn find_in(band: Band, design: Design, outside: Air) -> Setting? {
+  claim if result is none {
+    every other: Setting {
+      not (band.holds(other.supply) and runs_free(design, outside, other))
+    }
+  }
+
+  // With the dampers wide open, this much evaporation brings the air down to the band.
+  cooled = outside.enthalpy() - heat_per_tenth_degree * band.temperature
+  moisture = max(max(cooled, outside.moisture), band.driest)
+  if moisture > band.dampest { return none }
+  if moisture > outside.moisture and not design.has_evaporator { return none }
+
+  // What the outside air lacks in heat, the return air has to make up.
+  supply = Air { temperature: band.temperature, moisture }
+  blend = Blend { outside: design.heat_gain(), returned: supply.enthalpy() - outside.enthalpy() }
+  if 1000 * blend.outside < design.least_outside_air * blend.total() {
+    prove every other: Setting {
+      not (band.holds(other.supply) and runs_free(design, outside, other))
+    } by {
+      only_so_much_warming(design, outside, other)
+    }
+
+    return none
+  }
+
+  Setting { blend, supply }
+}
+
+fn uses_less_water(one: Setting, other: Setting, outside: Air) -> Bool {
+  one.wetting(outside) * other.blend.total() < other.wetting(outside) * one.blend.total()
+}
+
+// However the dampers are set, the least outside air caps how much heat the return air can add.
+proof fn only_so_much_warming(design: Design, outside: Air, setting: Setting) {
+  spec gain = design.heat_gain()
+  spec lack = setting.supply.enthalpy() - outside.enthalpy()
+  claim if runs_free(design, outside, setting) {
+    lack >= 0 and 1000 * gain >= design.least_outside_air * (gain + lack)
+  }
+
+  if runs_free(design, outside, setting) {
+    blend = setting.blend
+    prove blend.outside * (gain + lack) == blend.total() * gain
+    prove blend.outside > 0
+    prove 1000 * blend.outside * gain >= design.least_outside_air * blend.total() * gain
+  }
+}

@@ -1,0 +1,93 @@
+// One way to run the air handler, and the balance of heat and water that follows from it.
+//
+// The room is in a steady state, so the return air is whatever was supplied, plus the servers'
+// heat. Choosing the supply air and the dampers therefore fixes everything else.
+import ./air { Air }
+import ./plant { Design }
+
+pub type Parts = Int where 0 <= it <= 1_000_000
+
+// The dampers mix this many parts of outside air with this many of return air.
+pub data Blend { outside: Parts, returned: Parts } where outside + returned > 0
+
+pub fn Blend.per_thousand(outside: Int) -> Blend {
+  require 0 <= outside <= 1000
+
+  Blend { outside, returned: 1000 - outside }
+}
+
+pub fn Blend.total(self) -> Int { @outside + @returned }
+
+pub data Setting { blend: Blend, supply: Air }
+
+// The heat that the chiller takes out of `blend.total()` kilograms of air. It's negative if the air
+// would need heating.
+pub fn Setting.chilling(self, design: Design, outside: Air) -> Int {
+  @blend.outside * (outside.enthalpy() - @supply.enthalpy()) + @blend.returned * design.heat_gain()
+}
+
+// The water that's evaporated into `blend.total()` kilograms of air. It's negative if water
+// condenses out of it.
+pub fn Setting.wetting(self, outside: Air) -> Int {
+  @blend.outside * (@supply.moisture - outside.moisture)
+}
+
+// In kilowatts, rounded up, so that a chiller that's running never shows a load of nothing.
+pub fn Setting.chiller_load(self, design: Design, outside: Air) -> Int {
+  (design.heat * @chilling(design, outside)).ceil_div(@blend.total() * design.heat_gain())
+}
+
+// The rest of this file says what the equipment can do, for the claims. It's written from the
+// mixing box onward, and shares none of the algebra above.
+
+spec fn mixed_enthalpy(design: Design, outside: Air, setting: Setting) -> Int {
+  returned = setting.supply.enthalpy() + design.heat_gain()
+  setting.blend.outside * outside.enthalpy() + setting.blend.returned * returned
+}
+
+spec fn mixed_moisture(outside: Air, setting: Setting) -> Int {
+  setting.blend.outside * outside.moisture + setting.blend.returned * setting.supply.moisture
+}
+
+// What has to come out of the mixed air to turn it into the supply.
+pub spec fn surplus_heat(design: Design, outside: Air, setting: Setting) -> Int {
+  mixed_enthalpy(design, outside, setting) - setting.blend.total() * setting.supply.enthalpy()
+}
+
+pub spec fn surplus_water(outside: Air, setting: Setting) -> Int {
+  mixed_moisture(outside, setting) - setting.blend.total() * setting.supply.moisture
+}
+
+// The supply meets the limits, the room gets its outside air, and no water is added without an
+// evaporator.
+pub spec fn is_permitted(design: Design, outside: Air, setting: Setting) -> Bool {
+  design.limits.allow(setting.supply, design.pressure)
+    and 1000 * setting.blend.outside >= design.least_outside_air * setting.blend.total()
+    and (design.has_evaporator or surplus_water(outside, setting) >= 0)
+}
+
+// Mixing and evaporation meet the limits alone. Neither can take out any heat or any water.
+pub spec fn runs_free(design: Design, outside: Air, setting: Setting) -> Bool {
+  is_permitted(design, outside, setting)
+    and surplus_heat(design, outside, setting) == 0
+    and surplus_water(outside, setting) <= 0
+}
+
+// A large enough chiller meets the limits. Its coil pulls the air straight toward the saturated air
+// on its surface, so it can only take out so much water for each unit of heat.
+pub spec fn runs_chilled(design: Design, outside: Air, setting: Setting) -> Bool {
+  (supply, coil) = (setting.supply, design.coil_surface())
+  (heat, water) = (surplus_heat(design, outside, setting), surplus_water(outside, setting))
+  can_dry = supply.moisture > coil.moisture
+    and water * (supply.enthalpy() - coil.enthalpy()) <= heat * (supply.moisture - coil.moisture)
+  is_permitted(design, outside, setting)
+    and heat > 0
+    and supply.temperature > coil.temperature
+    and (water <= 0 or can_dry)
+}
+
+// The servers' heat is to the chiller's load as the air's gain is to its surplus.
+pub spec fn fits_chiller(design: Design, outside: Air, setting: Setting) -> Bool {
+  design.heat * surplus_heat(design, outside, setting)
+    <= design.chiller_capacity * (setting.blend.total() * design.heat_gain())
+}
