@@ -2,14 +2,12 @@
 import ./air { Air, heat_per_tenth_degree }
 import ./limits { Band }
 import ./plant { Design, Plant }
-import ./setting { Blend, Setting, runs_free }
+import ./setting { Blend, Setting, has_free_cooling, runs_free }
 
 // Takes the supply temperature that needs the least water, and the coolest if several need none.
 pub fn find(plant: Plant, outside: Air) -> Setting? {
   claim if result is some(found) { runs_free(plant.design, outside, found) }
-  claim if result is none {
-    every other: Setting { not runs_free(plant.design, outside, other) }
-  }
+  claim if result is none { not has_free_cooling(plant.design, outside) }
 
   var best: Setting? = none
   for at, band in plant.bands {

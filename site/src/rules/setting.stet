@@ -58,6 +58,13 @@ pub spec fn surplus_water(outside: Air, setting: Setting) -> Int {
   mixed_moisture(outside, setting) - setting.blend.total() * setting.supply.moisture
 }
 
+pub spec fn surplus_warmth(design: Design, outside: Air, setting: Setting) -> Int {
+  (blend, supplied) = (setting.blend, setting.supply.temperature)
+  blend.outside * outside.temperature
+    + blend.returned * (supplied + design.rise)
+    - blend.total() * supplied
+}
+
 // The supply meets the limits, the room gets its outside air, and no water is added without an
 // evaporator.
 pub spec fn is_permitted(design: Design, outside: Air, setting: Setting) -> Bool {
@@ -73,17 +80,25 @@ pub spec fn runs_free(design: Design, outside: Air, setting: Setting) -> Bool {
     and surplus_water(outside, setting) <= 0
 }
 
-// A large enough chiller meets the limits. Its coil pulls the air straight toward the saturated air
-// on its surface, so it can only take out so much water for each unit of heat.
-pub spec fn runs_chilled(design: Design, outside: Air, setting: Setting) -> Bool {
+pub spec fn has_free_cooling(design: Design, outside: Air) -> Bool {
+  any setting: Setting { runs_free(design, outside, setting) }
+}
+
+// A coil pulls the air straight toward the saturated air on its surface, so it can only take out so
+// much water for each degree that it cools.
+pub spec fn coil_can_dry(design: Design, outside: Air, setting: Setting) -> Bool {
   (supply, coil) = (setting.supply, design.coil_surface())
-  (heat, water) = (surplus_heat(design, outside, setting), surplus_water(outside, setting))
-  can_dry = supply.moisture > coil.moisture
-    and water * (supply.enthalpy() - coil.enthalpy()) <= heat * (supply.moisture - coil.moisture)
+  supply.moisture > coil.moisture
+    and surplus_water(outside, setting) * (supply.temperature - coil.temperature)
+      <= surplus_warmth(design, outside, setting) * (supply.moisture - coil.moisture)
+}
+
+// A large enough chiller meets the limits.
+pub spec fn runs_chilled(design: Design, outside: Air, setting: Setting) -> Bool {
   is_permitted(design, outside, setting)
-    and heat > 0
-    and supply.temperature > coil.temperature
-    and (water <= 0 or can_dry)
+    and surplus_heat(design, outside, setting) > 0
+    and setting.supply.temperature > design.coldest_coil
+    and (surplus_water(outside, setting) <= 0 or coil_can_dry(design, outside, setting))
 }
 
 // The servers' heat is to the chiller's load as the air's gain is to its surplus.

@@ -1,0 +1,160 @@
+part of chilling
+
+// Why trying one setting in each band is enough to find the best of them all.
+import ./air { heat_per_tenth_degree }
+import ./setting { coil_can_dry, runs_free, surplus_warmth, surplus_water }
+
+spec fn is_band_of(band: Band, plant: Plant) -> Bool {
+  band.driest <= band.dampest and every supply: Air {
+    if band.holds(supply) { plant.design.limits.allow(supply, plant.design.pressure) }
+  }
+}
+
+spec fn has_right_moisture(plant: Plant, outside: Air, setting: Setting) -> Bool {
+  water = surplus_water(outside, setting)
+  if water > 0 {
+    coil_can_dry(plant.design, outside, setting)
+  } else {
+    water == 0 or plant.design.has_evaporator
+  }
+}
+
+proof fn band_is_searched(band: Band, plant: Plant, outside: Air) {
+  require is_band_of(band, plant) and not has_free_cooling(plant.design, outside)
+  claim if find_in(band, plant, outside) is some(found) {
+    found.blend.total() == 1000 and runs_chilled(plant.design, outside, found)
+  }
+
+  claim every other: Setting {
+    if band.holds(other.supply) {
+      is_no_worse(find_in(band, plant, outside), other, plant, outside)
+    }
+  } by {
+    beats(band, plant, outside, other)
+  }
+
+  if find_in(band, plant, outside) is some(found) { opening_is_exact(plant, outside, found) }
+}
+
+// An opening gives the right moisture just when it's no wider than the widest.
+proof fn opening_is_exact(plant: Plant, outside: Air, setting: Setting) {
+  require setting.blend.total() == 1000
+  require setting.supply.temperature > plant.design.coldest_coil
+  claim has_right_moisture(plant, outside, setting)
+    == (setting.blend.outside <= widest_opening(plant, outside, setting.supply))
+
+  (opening, supply, coil) = (setting.blend.outside, setting.supply, plant.coil_surface)
+  excess = outside.moisture - supply.moisture
+  pull = supply.moisture - coil.moisture
+  drop = supply.temperature + plant.design.rise - outside.temperature
+  prove surplus_water(outside, setting) == opening * excess
+  prove surplus_warmth(plant.design, outside, setting) == 1000 * plant.design.rise - opening * drop
+  if excess > 0 and pull > 0 {
+    demand = excess * (supply.temperature - coil.temperature) + drop * pull
+    spare = plant.design.rise * pull
+    prove coil_can_dry(plant.design, outside, setting) == (opening * demand <= 1000 * spare)
+    if demand > spare {
+      prove (opening * demand <= 1000 * spare) == (opening <= 1000 * spare / demand)
+    } else {
+      prove opening * demand <= 1000 * spare
+    }
+  }
+}
+
+// A coil that dries the air also cools it.
+proof fn drying_cools(plant: Plant, outside: Air, setting: Setting) {
+  require setting.supply.temperature > plant.design.coldest_coil
+  require has_right_moisture(plant, outside, setting)
+  claim if surplus_water(outside, setting) > 0 {
+    surplus_warmth(plant.design, outside, setting) > 0
+  }
+
+  claim surplus_heat(plant.design, outside, setting)
+    == surplus_water(outside, setting)
+      + heat_per_tenth_degree * surplus_warmth(plant.design, outside, setting)
+}
+
+// Moving to the band's best supply keeps a setting workable, and adds no load.
+proof fn best_supply_is_no_worse(band: Band, plant: Plant, outside: Air, other: Setting) {
+  require band.holds(other.supply) and runs_chilled(plant.design, outside, other)
+
+  spec moved = Setting { blend: other.blend, supply: best_supply(band, plant, outside) }
+  claim has_right_moisture(plant, outside, moved)
+  claim surplus_heat(plant.design, outside, moved) <= surplus_heat(plant.design, outside, other)
+
+  opening = other.blend.outside
+  prove surplus_water(outside, moved) == opening * (outside.moisture - moved.supply.moisture)
+  prove surplus_water(outside, other) == opening * (outside.moisture - other.supply.moisture)
+  prove opening == 0 or moved.supply.moisture >= other.supply.moisture
+  prove surplus_water(outside, moved) <= surplus_water(outside, other)
+  prove surplus_warmth(plant.design, outside, moved) == surplus_warmth(plant.design, outside, other)
+  drying_cools(plant, outside, other)
+  if surplus_water(outside, moved) > 0 {
+    (coil, warmth) = (plant.coil_surface, surplus_warmth(plant.design, outside, other))
+    span = band.temperature - coil.temperature
+    prove surplus_water(outside, moved) * span <= surplus_water(outside, other) * span
+    prove warmth * (other.supply.moisture - coil.moisture)
+      <= warmth * (moved.supply.moisture - coil.moisture)
+  }
+}
+
+// If the chiller works at one opening and isn't needed with the dampers wide open, then somewhere
+// between them is free cooling.
+proof fn free_between(band: Band, plant: Plant, outside: Air, other: Setting) {
+  spec best = best_supply(band, plant, outside)
+
+  require is_band_of(band, plant) and band.holds(other.supply)
+  require runs_chilled(plant.design, outside, other)
+  require outside.enthalpy() <= best.enthalpy() and outside.moisture <= best.moisture
+  require plant.design.has_evaporator or outside.moisture == best.moisture
+
+  claim has_free_cooling(plant.design, outside)
+
+  (design, gain) = (plant.design, plant.design.heat_gain())
+  cooled = outside.enthalpy() - heat_per_tenth_degree * band.temperature
+  moisture = max(max(cooled, outside.moisture), band.driest)
+  supply = Air { temperature: band.temperature, moisture }
+  lack = supply.enthalpy() - outside.enthalpy()
+  (opening, total) = (other.blend.outside, other.blend.total())
+  drying_cools(plant, outside, other)
+  prove surplus_water(outside, other) == opening * (outside.moisture - other.supply.moisture)
+  prove opening * (gain + lack) <= total * gain
+  prove design.least_outside_air * total * (gain + lack) <= 1000 * opening * (gain + lack)
+  prove design.least_outside_air * (gain + lack) <= 1000 * gain
+  prove band.holds(supply)
+  prove runs_free(design, outside, Setting {
+    blend: Blend { outside: gain, returned: lack },
+    supply,
+  })
+}
+
+proof fn beats(band: Band, plant: Plant, outside: Air, other: Setting) {
+  require is_band_of(band, plant) and not has_free_cooling(plant.design, outside)
+  claim if band.holds(other.supply) {
+    is_no_worse(find_in(band, plant, outside), other, plant, outside)
+  }
+
+  design = plant.design
+  if band.holds(other.supply)
+      and other.blend.total() == 1000
+      and runs_chilled(design, outside, other) {
+    supply = best_supply(band, plant, outside)
+    moved = Setting { blend: other.blend, supply }
+    best_supply_is_no_worse(band, plant, outside, other)
+    opening_is_exact(plant, outside, moved)
+    widest = widest_opening(plant, outside, supply)
+    prove design.least_outside_air <= other.blend.outside <= widest <= 1000
+    saving = supply.enthalpy() + design.heat_gain() - outside.enthalpy()
+    opening = if saving > 0 { widest } else { design.least_outside_air }
+    chosen = Setting { blend: Blend.per_thousand(opening), supply }
+    prove surplus_heat(design, outside, chosen) == 1000 * design.heat_gain() - opening * saving
+    prove surplus_heat(design, outside, moved)
+      == 1000 * design.heat_gain() - other.blend.outside * saving
+    prove opening * saving >= other.blend.outside * saving
+    opening_is_exact(plant, outside, chosen)
+    drying_cools(plant, outside, chosen)
+    prove surplus_water(outside, chosen) == opening * (outside.moisture - supply.moisture)
+    if surplus_heat(design, outside, chosen) <= 0 { free_between(band, plant, outside, other) }
+    prove find_in(band, plant, outside) == chosen
+  }
+}
