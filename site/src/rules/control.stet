@@ -1,0 +1,97 @@
+// Decides how the plant runs in a given weather.
+import ./air { Air }
+import ./chilling
+import ./free_cooling
+import ./mode { Mode, describes, mode_of }
+import ./plant { Design, Plant }
+import ./setting {
+  Blend, Setting, fits_chiller, has_free_cooling, runs_chilled, runs_free, surplus_heat,
+}
+
+pub type Outcome = runs(Mode, Setting) | unreachable(Obstacle)
+
+pub type Obstacle =
+  | limits_conflict
+  | too_cold
+  | too_dry
+  | too_humid
+  | coil_too_warm
+  | chiller_too_small(kilowatts_needed: Int)
+
+// This is none for weather that's unreachable.
+pub fn Outcome.mode(self) -> Mode? {
+  if self is :runs(mode, _) { mode } else { none }
+}
+
+pub fn decide(plant: Plant, outside: Air) -> Outcome {
+  spec design = plant.design
+
+  // The plant does what its mode says, and that meets the limits.
+  claim if result is :runs(mode, setting) {
+    describes(mode, design, outside, setting)
+      and if mode.uses_chiller {
+        runs_chilled(design, outside, setting) and fits_chiller(design, outside, setting)
+      } else {
+        runs_free(design, outside, setting)
+      }
+  }
+
+  // The chiller is off just when mixing and evaporation can meet the limits.
+  claim (result is :runs(mode, _) and not mode.uses_chiller) == has_free_cooling(design, outside)
+
+  // When the chiller runs, no other setting would give it less to do.
+  claim if result is :runs(mode, setting) and mode.uses_chiller {
+    every other: Setting { chilling.is_no_worse(setting, other, plant, outside) }
+  }
+
+  // Weather is never given up on while the chiller could meet the limits.
+  claim if result is :unreachable(_) {
+    every other: Setting {
+      not (other.blend.total() == 1000
+        and runs_chilled(design, outside, other)
+        and fits_chiller(design, outside, other))
+    }
+  }
+
+  if free_cooling.find(plant, outside) is some(setting) {
+    return :runs(mode_of(setting, plant.design, outside), setting)
+  }
+
+  setting = chilling.find(plant, outside) else return :unreachable(obstacle(plant, outside))
+  load = setting.chiller_load(plant.design, outside)
+  if load > plant.design.chiller_capacity {
+    prove every other: Setting {
+      if other.blend.total() == 1000 and runs_chilled(design, outside, other) {
+        not fits_chiller(design, outside, other)
+      }
+    } by {
+      more_load_fits_no_better(design, outside, setting, other)
+    }
+
+    return :unreachable(:chiller_too_small(load))
+  }
+
+  :runs(mode_of(setting, plant.design, outside), setting)
+}
+
+// Says why no chiller, however large, could meet the limits.
+fn obstacle(plant: Plant, outside: Air) -> Obstacle {
+  design = plant.design
+  if plant.bands.is_empty() { return :limits_conflict }
+  if plant.bands.all(band => outside.moisture > band.dampest) { return :too_humid }
+
+  // This is the supply that's easiest to warm the air to, of those that need no drying.
+  band = plant.bands.first_where(band => {
+    outside.moisture <= band.dampest and (design.has_evaporator or outside.moisture >= band.driest)
+  }) else return :too_dry
+
+  supply = Air { temperature: band.temperature, moisture: max(outside.moisture, band.driest) }
+  nearly_shut = Setting { blend: Blend.per_thousand(design.least_outside_air), supply }
+  if nearly_shut.chilling(design, outside) < 0 { :too_cold } else { :coil_too_warm }
+}
+
+proof fn more_load_fits_no_better(design: Design, outside: Air, least: Setting, other: Setting) {
+  require least.blend.total() == other.blend.total()
+  require surplus_heat(design, outside, least) <= surplus_heat(design, outside, other)
+  claim if fits_chiller(design, outside, other) { fits_chiller(design, outside, least) }
+}

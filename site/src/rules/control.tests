@@ -1,0 +1,65 @@
+import ./limits { Guideline, Limits }
+
+fn decide_for(temperature: Int, moisture: Int, design: Design = Design {}) -> Outcome {
+  decide(Plant(design), Air { temperature, moisture })
+}
+
+test "each kind of weather gets its mode" {
+  expect decide_for(220, 8000).mode() == some(:outside_air)
+  expect decide_for(100, 6000).mode() == some(:mixing)
+  expect decide_for(0, 2000).mode() == some(:mixing_and_evaporation)
+  expect decide_for(350, 5000).mode() == some(:evaporation)
+  expect decide_for(380, 9000).mode() == some(:evaporation_and_chiller)
+  expect decide_for(270, 12_000).mode() == some(:outside_air_and_chiller)
+  expect decide_for(320, 18_000).mode() == some(:recirculation)
+}
+
+test "a chiller that's just large enough will do, and one a kilowatt smaller won't" {
+  // The 10% of outside air brings in 25.3 kJ/kg more than the supply has, and the 90% of return air
+  // 12.3. That's 1.1056 times the servers' heat.
+  expect decide_for(320, 18_700, Design { chiller_capacity: 1106 }).mode() is not none
+  expect decide_for(320, 18_700, Design { chiller_capacity: 1105 })
+    == :unreachable(:chiller_too_small(1106))
+}
+
+test "each obstacle is named" {
+  conflicting = Limits { ..Guideline.recommended_2008.limits(), highest_humidity: 100 }
+  expect decide_for(220, 8000, Design { limits: conflicting }) == :unreachable(:limits_conflict)
+  expect decide_for(-200, 500, Design { least_outside_air: 400 }) == :unreachable(:too_cold)
+  expect decide_for(200, 2000, Design { has_evaporator: false }) == :unreachable(:too_dry)
+  expect decide_for(250, 15_000, Design { coldest_coil: 160 }) == :unreachable(:too_humid)
+
+  cool_room = Limits { ..Guideline.recommended_2008.limits(), highest_temperature: 190 }
+  expect decide_for(350, 7000, Design { limits: cool_room, coldest_coil: 200 })
+    == :unreachable(:coil_too_warm)
+}
+
+test "a room that can be sealed needs no water, even in dry weather" {
+  sealed_room = Design { has_evaporator: false, least_outside_air: 0 }
+  expect decide_for(200, 2000, sealed_room).mode() == some(:recirculation)
+}
+
+// This runs the room around its loop in plain physical units, and so checks the claims' own picture
+// of a steady state.
+test "a room that's held at a free setting settles at the promised supply" {
+  (temperature, moisture) = each((-150, 500), (20, 3000), (120, 7000), (240, 1500), (420, 3000))
+  :runs(_, setting) = decide_for(temperature, moisture) else panic("it's reachable")
+  total = F64(setting.blend.total())
+  opening = F64(setting.blend.outside) / total
+  grams = F64(setting.wetting(Air { temperature, moisture })) / total / 1000.0
+
+  var celsius = 0.0, water = 0.0
+  for _ in 0..200 {
+    celsius = opening * F64(temperature) / 10.0
+      + (1.0 - opening) * (celsius + 12.0)
+      - grams * 2500.0 / 1025.0
+    water = opening * F64(moisture) / 1000.0 + (1.0 - opening) * water + grams
+  }
+
+  expect celsius.is_near(F64(setting.supply.temperature) / 10.0, 1e-6)
+  expect water.is_near(F64(setting.supply.moisture) / 1000.0, 1e-6)
+}
+
+test "no design and no air makes it panic" (design: Design, outside: Air) {
+  _ = decide(Plant(design), outside)
+}
