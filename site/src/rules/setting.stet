@@ -18,6 +18,24 @@ pub fn Blend.per_thousand(outside: Int) -> Blend {
 
 pub fn Blend.total(self) -> Int { @outside + @returned }
 
+pub fn Blend.mix(self, outside: Air, returned: Air) -> Air {
+  Air {
+    temperature: @average(outside.temperature, returned.temperature),
+    moisture: @average(outside.moisture, returned.moisture),
+  }
+}
+
+pub fn Blend.average(self, outside: Int, returned: Int) -> Int {
+  rounded_quotient(@outside * outside + @returned * returned, @total())
+}
+
+pub fn rounded_quotient(dividend: Int, divisor: Int) -> Int {
+  require divisor > 0
+  claim -divisor < 2 * (result * divisor - dividend) <= divisor
+
+  (2 * dividend + divisor).floor_div(2 * divisor)
+}
+
 pub data Setting { blend: Blend, supply: Air }
 
 // The heat that the chiller takes out of `blend.total()` kilograms of air. It's negative if the air
