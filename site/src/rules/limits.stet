@@ -29,6 +29,24 @@ pub fn Limits.allow(self, supply: Air, pressure: Pressure) -> Bool {
     and moisture <= saturation(temperature, pressure)
 }
 
+pub fn Limits.set_temperatures(edit self, lowest: SupplyTemperature, highest: SupplyTemperature) {
+  require lowest <= highest
+
+  self = Limits { ..self, lowest_temperature: lowest, highest_temperature: highest }
+}
+
+pub fn Limits.set_dew_points(edit self, lowest: SupplyDewPoint, highest: SupplyDewPoint) {
+  require lowest <= highest
+
+  self = Limits { ..self, lowest_dew_point: lowest, highest_dew_point: highest }
+}
+
+pub fn Limits.set_humidities(edit self, lowest: SupplyHumidity, highest: SupplyHumidity) {
+  require lowest <= highest
+
+  self = Limits { ..self, lowest_humidity: lowest, highest_humidity: highest }
+}
+
 // All the air of one temperature that the limits allow.
 pub data Band { temperature: SupplyTemperature, driest: Moisture, dampest: Moisture }
 
