@@ -1,0 +1,27 @@
+// What has been entered, and what follows from it.
+import ./rules/figures { figures_for }
+import ./rules/limits { Limits }
+import ./rules/operation { operate }
+import ./rules/plant { Plant }
+import ./rules/scenario { Dial, Scenario }
+import ./rules/units { Quantity, System, Unit }
+
+pub var scenario = Scenario {}
+pub var system = System.metric
+
+// This stands between the scenario and the plant, so that a change of weather doesn't rebuild it.
+pub live design = @scenario.design
+pub live plant = Plant(@design)
+pub live operation = operate(@plant, @scenario.weather)
+pub live figures = figures_for(@operation, @design)
+
+pub fn unit(quantity: Quantity) -> Unit { quantity.unit(@system) }
+
+pub fn set_system(system: System) { @system = system }
+
+// Returns false if the value is out of the dial's range.
+pub fn turn(dial: Dial, value: Int) -> Bool { @scenario.turn(dial, value) }
+
+pub fn set_limits(limits: Limits) { @scenario.design.limits = limits }
+
+pub fn set_evaporator(has_evaporator: Bool) { @scenario.design.has_evaporator = has_evaporator }

@@ -1,0 +1,11 @@
+.inputs { display: grid; gap: 18px; align-content: start; }
+section { display: grid; gap: 8px; align-content: start; }
+h2 { display: flex; gap: 8px; align-items: center; margin: 0; font-size: 0.9375rem; }
+h2 :global(svg) { color: var(--primary-text); }
+select { width: 100%; font-size: 0.875rem; }
+small { font-size: 0.75rem; }
+
+.pairs { display: grid; grid-template-columns: 1fr 1fr; gap: 8px 10px; }
+.limit { row-gap: 2px; }
+.slider { grid-column: 1 / -1; }
+.evaporator { align-self: start; margin-top: 1.8rem; font-size: 0.875rem; }

@@ -1,0 +1,120 @@
+// The panel of everything that can be entered.
+import icons { Icon }
+import widgets/range_slider { Range }
+import ../rules/limits { Guideline }
+import ../rules/scenario { Dial }
+import ../state
+import ./dial_field { DialField }
+
+pub view Inputs() {
+  <aside class="inputs" aria-label="Inputs">
+    <WeatherInputs/>
+    <RoomInputs/>
+    <LimitInputs/>
+    <EquipmentInputs/>
+  </aside>
+}
+
+view WeatherInputs() {
+  <section>
+    <h2><Icon name={icons.cloud_sun}/>"Outdoors"</h2>
+    <div class="pairs">
+      <DialField dial={:temperature}/>
+      <DialField dial={:relative_humidity}/>
+      <DialField dial={:dew_point}/>
+      <DialField dial={:wet_bulb}/>
+      <DialField dial={:moisture}/>
+      <DialField dial={:pressure}/>
+    </div>
+    <small class="muted">"Give humidity any way you like. The one with a dot is held."</small>
+  </section>
+}
+
+view RoomInputs() {
+  <section>
+    <h2><Icon name={icons.server}/>"Servers"</h2>
+    <div class="pairs">
+      <DialField dial={:heat}/>
+      <DialField dial={:rise}/>
+    </div>
+  </section>
+}
+
+view LimitInputs() {
+  live guideline = Guideline.all.first_where(it => it.limits() == state.design.limits)
+
+  <section>
+    <h2><Icon name={icons.target}/>"Supply air limits"</h2>
+    <select
+      aria-label="Guideline"
+      value={@guideline}
+      on.change={if value is some(chosen) { state.set_limits(chosen.limits()) }}
+    >
+      if @guideline is none { <option value="">"Your own limits"</option> }
+      for choice in Guideline.all {
+        <option value={choice.name}>{choice.label}</option>
+      }
+    </select>
+    <LimitPair name="temperature" lowest={:lowest_temperature} highest={:highest_temperature}/>
+    <LimitPair name="dew point" lowest={:lowest_dew_point} highest={:highest_dew_point}/>
+    <LimitPair name="humidity" lowest={:lowest_humidity} highest={:highest_humidity}/>
+  </section>
+}
+
+view LimitPair(name: Str, lowest: Dial, highest: Dial) {
+  live entered = Range { low: limit(lowest), high: limit(highest) }
+
+  // The slider needs a var to move, so this one is kept in step with the limits both ways.
+  var slid = @entered
+
+  task follow_limits {
+    restart on @entered
+
+    @slid = @entered
+  }
+
+  task follow_slider {
+    restart on @slid
+
+    _ = state.turn(lowest, @slid.low)
+    _ = state.turn(highest, @slid.high)
+  }
+
+  <div class="pairs limit">
+    <DialField dial={lowest}/>
+    <DialField dial={highest}/>
+    <range_slider.Slider
+      class="slider"
+      aria-label="Range of {name}"
+      low_label="Slide the lowest {name}"
+      high_label="Slide the highest {name}"
+      min={lowest.least}
+      max={lowest.most}
+      value={edit @slid}
+    />
+  </div>
+}
+
+fn limit(dial: Dial) -> Int {
+  state.scenario.reading(dial) else panic("a limit always has a value")
+}
+
+view EquipmentInputs() {
+  <section>
+    <h2><Icon name={icons.fan}/>"Equipment"</h2>
+    <div class="pairs">
+      <DialField dial={:chiller_capacity}/>
+      <DialField dial={:coldest_coil}/>
+      <DialField dial={:least_outside_air}/>
+      <label class="evaporator">
+        <input
+          type="checkbox"
+          role="switch"
+          checked={state.design.has_evaporator}
+          on.change={state.set_evaporator(checked)}
+        />
+        "Evaporator"
+      </label>
+    </div>
+  </section>
+}
