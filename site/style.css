@@ -21,11 +21,12 @@
 
 main {
   display: grid;
-  grid-template-columns: 284px minmax(0, 1fr);
-  grid-template-areas: "inputs verdict" "inputs .";
+  grid-template-columns: 284px minmax(0, 1fr) 320px;
+  grid-template-areas: "inputs verdict verdict" "inputs chart .";
   grid-template-rows: auto 1fr;
   gap: 16px 24px;
 }
 
 .inputs { grid-area: inputs; }
 .verdict { grid-area: verdict; }
+.chart { grid-area: chart; }

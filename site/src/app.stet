@@ -2,6 +2,7 @@
 import icons { Icon }
 import ./rules/units { System }
 import ./state
+import ./views/chart { Chart }
 import ./views/inputs { Inputs }
 import ./views/verdict { Verdict }
 
@@ -10,6 +11,7 @@ view Page() {
     <Masthead/>
     <main>
       <Verdict/>
+      <Chart/>
       <Inputs/>
     </main>
   </div>

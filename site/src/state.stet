@@ -1,10 +1,12 @@
 // What has been entered, and what follows from it.
+import ./rules/air { Air }
 import ./rules/figures { figures_for }
 import ./rules/limits { Limits }
 import ./rules/operation { operate }
 import ./rules/plant { Plant }
 import ./rules/scenario { Dial, Scenario }
 import ./rules/units { Quantity, System, Unit }
+import ./rules/weather { Weather }
 
 pub var scenario = Scenario {}
 pub var system = System.metric
@@ -25,3 +27,10 @@ pub fn turn(dial: Dial, value: Int) -> Bool { @scenario.turn(dial, value) }
 pub fn set_limits(limits: Limits) { @scenario.design.limits = limits }
 
 pub fn set_evaporator(has_evaporator: Bool) { @scenario.design.has_evaporator = has_evaporator }
+
+// Makes this air the weather, or the nearest that can be entered.
+pub fn set_air(air: Air) {
+  temperature = air.temperature.clamp(Dial.temperature.least, Dial.temperature.most)
+  moisture = min(air.moisture, Dial.moisture.most)
+  @scenario.weather = Weather { temperature, humidity: :moisture(moisture) }
+}

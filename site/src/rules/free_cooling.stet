@@ -4,7 +4,8 @@ import ./limits { Band }
 import ./plant { Design, Plant }
 import ./setting { Blend, Setting, has_free_cooling, runs_free }
 
-// Takes the supply temperature that needs the least water, and the coolest if several need none.
+// Takes the coolest supply that needs no water. Failing that, a warmer supply saves water, by
+// needing less cooling or less outside air, until the limits begin to ask for more moisture.
 pub fn find(plant: Plant, outside: Air) -> Setting? {
   claim if result is some(found) { runs_free(plant.design, outside, found) }
   claim if result is none { not has_free_cooling(plant.design, outside) }
@@ -18,8 +19,8 @@ pub fn find(plant: Plant, outside: Air) -> Setting? {
 
     setting = find_in(band, plant.design, outside) else continue
     if setting.wetting(outside) == 0 { return setting }
-    if best is some(leader) and not uses_less_water(setting, leader, outside) { continue }
-    best = setting
+    saves_water = setting.blend.returned == 0 or band.driest == plant.bands[0].driest
+    if best is none or saves_water { best = setting }
   }
 
   best
@@ -54,10 +55,6 @@ fn find_in(band: Band, design: Design, outside: Air) -> Setting? {
   }
 
   Setting { blend, supply }
-}
-
-fn uses_less_water(one: Setting, other: Setting, outside: Air) -> Bool {
-  one.wetting(outside) * other.blend.total() < other.wetting(outside) * one.blend.total()
 }
 
 // However the dampers are set, the least outside air caps how much heat the return air can add.

@@ -1,4 +1,5 @@
 import ./air { saturation }
+import ./limits { Guideline }
 
 fn find_for(temperature: Int, moisture: Int, design: Design = Design {}) -> Setting? {
   find(Plant(design), Air { temperature, moisture })
@@ -56,4 +57,18 @@ test "without an evaporator, air that's too hot or too dry won't do" {
   dry = Design { has_evaporator: false }
   expect find_for(271, 7000, dry) is none and find_for(200, 5000, dry) is none
   expect find_for(100, 6000, dry) is not none
+}
+
+test "under a floor on relative humidity, the supply isn't warmed past where that floor begins" {
+  // 8% at 22.4 °C is as much water as a dew point of -12 °C.
+  setting = find_for(0, 500, Design { limits: Guideline.a1.limits() }) else panic("it's free")
+  expect setting.supply.temperature == 224 and setting.supply.moisture == saturation(-120, 101_325)
+}
+
+// Choosing strictly by water made the return damper flutter open and shut along this row.
+test "air just under that floor is only wetted" {
+  design = Design { limits: Guideline.a2.limits(), pressure: 82_000, rise: 50 }
+  for temperature in 240..=280 {
+    expect find_for(temperature, 1500, design)?.blend.returned == 0
+  }
 }

@@ -13,20 +13,22 @@ pub table Mode            | label: Str                | uses_chiller: Bool {
   recirculation           | "Recirculate and chill"   | true
 }
 
-// What each mode's name promises about the equipment.
+// What each mode's name promises about the equipment. The air is recirculated when outside air
+// would take none of the servers' heat off the chiller.
 pub spec fn describes(mode: Mode, design: Design, outside: Air, setting: Setting) -> Bool {
   chills = surplus_heat(design, outside, setting) > 0
   evaporates = surplus_water(outside, setting) < 0
   mixes = setting.blend.returned > 0
-  is_nearly_shut = 1000 * setting.blend.outside <= design.least_outside_air * setting.blend.total()
+  takes_all_heat =
+    surplus_heat(design, outside, setting) >= setting.blend.total() * design.heat_gain()
   match mode {
     :outside_air => not chills and not evaporates and not mixes
     :mixing => not chills and not evaporates and mixes
     :mixing_and_evaporation => not chills and evaporates and mixes
     :evaporation => not chills and evaporates and not mixes
-    :evaporation_and_chiller => chills and evaporates and not is_nearly_shut
-    :outside_air_and_chiller => chills and not evaporates and not is_nearly_shut
-    :recirculation => chills and is_nearly_shut
+    :evaporation_and_chiller => chills and evaporates and not takes_all_heat
+    :outside_air_and_chiller => chills and not evaporates and not takes_all_heat
+    :recirculation => chills and takes_all_heat
   }
 }
 
@@ -40,8 +42,9 @@ pub fn mode_of(setting: Setting, design: Design, outside: Air) -> Mode {
 
   blend = setting.blend
   evaporates = setting.wetting(outside) > 0
-  if setting.chilling(design, outside) <= 0 { return free_mode(blend.returned > 0, evaporates) }
-  if 1000 * blend.outside <= design.least_outside_air * blend.total() { return :recirculation }
+  chilling = setting.chilling(design, outside)
+  if chilling <= 0 { return free_mode(blend.returned > 0, evaporates) }
+  if chilling >= blend.total() * design.heat_gain() { return :recirculation }
   if evaporates { :evaporation_and_chiller } else { :outside_air_and_chiller }
 }
 
@@ -51,3 +54,8 @@ table free_mode(mixes: Bool, evaporates: Bool) -> Mode {
   true  | true  => :mixing_and_evaporation
   false | true  => :evaporation
 }
+
+// Weather that has no mode is unreachable. The style sheet colors things by this name.
+pub fn zone_name(mode: Mode?) -> Text { mode?.name else "unreachable" }
+
+pub fn zone_label(mode: Mode?) -> Text { mode?.label else "Unreachable" }

@@ -1,12 +1,12 @@
 // The answer, in words and figures.
 import ../rules/control { Obstacle }
 import ../rules/figures { Figures }
-import ../rules/mode { Mode }
+import ../rules/mode { Mode, zone_name }
 import ../rules/units { format_amount }
 import ../state
 
 pub view Verdict() {
-  <section class="verdict" data-mode={state.operation.outcome.mode()?.name else "unreachable"}>
+  <section class="verdict" data-mode={zone_name(state.operation.outcome.mode())}>
     <div class="answer" role="status">
       match state.operation.outcome {
         :runs(mode, _) => {
