@@ -2,6 +2,13 @@
 
 @palette { color: #0e7490 }
 
+:root {
+  --limits: light-dark(#0b5a32, #b8f5cf);
+  --water: light-dark(#1552c6, #8fc0ff);
+  --chill: light-dark(#6d28d9, #cdb4ff);
+  --heat: light-dark(#b9321a, #ffab94);
+}
+
 /* Cool colors are for the modes that need no chiller, and warm ones for those that do. */
 [data-mode="outside_air"] { --zone: light-dark(#7fd6a0, #23784c); }
 [data-mode="mixing"] { --zone: light-dark(#c6e9b4, #3b5c36); }

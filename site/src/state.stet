@@ -28,6 +28,8 @@ pub fn set_limits(limits: Limits) { @scenario.design.limits = limits }
 
 pub fn set_evaporator(has_evaporator: Bool) { @scenario.design.has_evaporator = has_evaporator }
 
+pub fn set_weather(weather: Weather) { @scenario.weather = weather }
+
 // Makes this air the weather, or the nearest that can be entered.
 pub fn set_air(air: Air) {
   temperature = air.temperature.clamp(Dial.temperature.least, Dial.temperature.most)

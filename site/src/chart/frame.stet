@@ -1,5 +1,7 @@
 // The part of the psychrometric plane that the chart shows, and where that lies in the picture.
 import ../rules/air { Air, Moisture, Temperature, max_moisture }
+import ../rules/plant { Plant }
+import ../rules/stage { Stage }
 import ../rules/units { Unit }
 
 // The picture's size, and the edges of the plot inside it.
@@ -18,8 +20,16 @@ pub data Frame {
   dampest: Moisture = 28_000,
 } where coldest < hottest and dampest > 0
 
+// Holds the weather with any fog, and every supply and return that the limits allow.
+pub fn frame_for(plant: Plant, outside: Stage) -> Frame {
+  frame = Frame {}.including(Air { ..outside.air, moisture: outside.arriving })
+  warmest = plant.bands.last() else return frame
+  supply = Air { temperature: warmest.temperature, moisture: warmest.dampest }
+  frame.including(plant.design.return_air(supply))
+}
+
 // Grows in large steps, so that the scales seldom move.
-pub fn Frame.including(self, air: Air) -> Frame {
+fn Frame.including(self, air: Air) -> Frame {
   claim result.coldest <= min(@coldest, air.temperature)
   claim result.hottest >= max(@hottest, air.temperature)
   claim result.dampest >= max(@dampest, air.moisture)

@@ -1,20 +1,71 @@
 // The psychrometric chart.
 import ../chart/curves
-import ../chart/frame { Frame, bottom, height, left, right, ticks, top, width }
-import ../chart/zones { Zone, map_zones }
-import ../rules/mode { zone_label, zone_name }
+import ../chart/frame { Frame, Point, bottom, frame_for, height, left, right, ticks, top, width }
+import ../chart/zones { map_zones }
+import ../rules/air { Air, max_moisture }
+import ../rules/mode { zone_name }
 import ../rules/units { format_number }
+import ../rules/weather { Weather }
 import ../state
+import ./legend { Legend }
+import ./route { Route }
 
-live frame = Frame {}
+// The scales hold still during a drag, or the point would slide out from under the pointer.
+data Drag { frame: Frame, weather_before: Weather }
+
+var drag: Drag? = none
+
+live frame = @drag?.frame else frame_for(state.plant, state.operation.outside)
 live zones = map_zones(state.plant, @frame)
+
+fn start_drag(event: PointerEvent) {
+  if event.button != 0 { return }
+  @drag = Drag { frame: @frame, weather_before: state.scenario.weather }
+  follow_pointer(event)
+}
+
+fn follow_pointer(event: PointerEvent) {
+  if @drag is none { return }
+  scale = width / event.width
+  state.set_air(@frame.air_at(Point { x: event.x * scale, y: event.y * scale }))
+}
+
+fn cancel_drag() {
+  if @drag.take() is some(canceled) { state.set_weather(canceled.weather_before) }
+}
+
+fn nudge(event: KeyEvent) {
+  (across, up) = match event.key {
+    "ArrowLeft" => (-1, 0)
+    "ArrowRight" => (1, 0)
+    "ArrowUp" => (0, 1)
+    "ArrowDown" => (0, -1)
+    "Escape" => return cancel_drag()
+    else => return
+  }
+
+  event.prevent_default()
+  (steps, outside) = (if event.shift { 10 } else { 1 }, state.operation.outside)
+  state.set_air(Air {
+    temperature: (outside.air.temperature + 5 * steps * across).clamp(-600, 700),
+    moisture: (outside.arriving + 200 * steps * up).clamp(0, max_moisture),
+  })
+}
 
 pub view Chart() {
   <figure class="chart">
     <svg
       viewBox="0 0 {width} {height}"
-      role="img"
+      role="application"
+      tabindex="0"
       aria-label="Chart of temperature against moisture"
+      aria-description="The arrow keys change the weather, and with Shift they go faster."
+      class.dragging={@drag is not none}
+      on.pointerdown={start_drag(event)}
+      on.pointermove={follow_pointer(event)}
+      on.pointerup={@drag = none}
+      on.pointercancel={cancel_drag()}
+      on.keydown={nudge(event)}
     >
       <Clips/>
       <g clip-path="url(#plot)">
@@ -30,8 +81,9 @@ pub view Chart() {
         }
       </g>
       <Axes/>
+      <Route operation={state.operation} frame={@frame}/>
     </svg>
-    <Legend/>
+    <Legend zones={@zones}/>
   </figure>
 }
 
@@ -89,36 +141,4 @@ view Axes() {
   <text class="title" transform="translate({width - 8.0} {(top + bottom) / 2.0}) rotate(-90)">
     "Moisture, {state.unit(:moisture).symbol}"
   </text>
-}
-
-view Legend() {
-  <figcaption>
-    <LegendGroup
-      title="Chillers off"
-      zones={@zones.filter(zone => zone.mode?.uses_chiller == false)}
-    />
-    <LegendGroup
-      title="Chillers on"
-      zones={@zones.filter(zone => zone.mode?.uses_chiller == true)}
-    />
-    <LegendGroup title="" zones={@zones.filter(zone => zone.mode is none)}/>
-  </figcaption>
-}
-
-// Pressing a zone's name tries a weather from it.
-view LegendGroup(title: Str, zones: [Zone]) {
-  if zones.is_empty() { return }
-  <div class="group">
-    if not title.is_empty() { <h3>{title}</h3> }
-    for zone in zones key zone.mode {
-      <button
-        class="plain"
-        data-mode={zone_name(zone.mode)}
-        aria-pressed={zone.mode == state.operation.outcome.mode()}
-        on.click={state.set_air(zone.example)}
-      >
-        {zone_label(zone.mode)}
-      </button>
-    }
-  </div>
 }
