@@ -29,7 +29,7 @@
 main {
   display: grid;
   grid-template-columns: 284px minmax(0, 1fr) 320px;
-  grid-template-areas: "inputs verdict verdict" "inputs chart .";
+  grid-template-areas: "inputs verdict verdict" "inputs chart handler";
   grid-template-rows: auto 1fr;
   gap: 16px 24px;
 }
@@ -37,3 +37,4 @@ main {
 .inputs { grid-area: inputs; }
 .verdict { grid-area: verdict; }
 .chart { grid-area: chart; }
+.air-handler { grid-area: handler; }

@@ -2,6 +2,7 @@
 import icons { Icon }
 import ./rules/units { System }
 import ./state
+import ./views/air_handler { AirHandler }
 import ./views/chart { Chart }
 import ./views/inputs { Inputs }
 import ./views/verdict { Verdict }
@@ -12,6 +13,7 @@ view Page() {
     <main>
       <Verdict/>
       <Chart/>
+      <AirHandler/>
       <Inputs/>
     </main>
   </div>

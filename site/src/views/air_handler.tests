@@ -1,0 +1,45 @@
+import test_tabs { BrowserTab, css, open_tab }
+import ../helpers { enter, set_weather }
+
+with test_tabs
+
+fn readings(tab: BrowserTab, part: Str) -> List<Text> {
+  tab.texts(css("[data-part={part}] .reading"))
+}
+
+fn temperatures(tab: BrowserTab) -> List<Text> { tab.texts(css(".thermometer")) }
+
+fn blade_angle(tab: BrowserTab, damper: Str) -> Text {
+  tab.attribute(css("[data-part={damper}] g g:first-child > .blade"), "style") else ""
+}
+
+test "the dampers' captions and blades show a mix of 60 to 40" {
+  tab = open_tab("/")
+  set_weather(tab, "10", "6")
+  expect readings(tab, "outside-damper") == ["60.0%"]
+    and readings(tab, "exhaust-damper") == ["60.0%"]
+  expect readings(tab, "return-damper") == ["40.0%"]
+  expect blade_angle(tab, "outside-damper").contains("54deg")
+  expect blade_angle(tab, "return-damper").contains("36deg")
+  expect tab.count(css(".air-handler .idle")) == 2 and readings(tab, "drain").is_empty()
+}
+
+test "evaporation and chilling each show their work" {
+  tab = open_tab("/")
+  set_weather(tab, "40", "6.547")
+  expect temperatures(tab) == ["40.0 °C", "30.0 °C", "27.0 °C", "39.0 °C", "40.0 °C"]
+
+  // The wet bulb is 20.1 °C, so ten degrees is half of the way there.
+  expect readings(tab, "evaporator") == ["1,200 L/h", "50%"]
+  expect readings(tab, "coil") == ["250 kW"] and readings(tab, "fan") == ["70.3 m³/s"]
+  expect readings(tab, "servers") == ["1,000 kW"] and tab.count(css(".air-handler .idle")) == 0
+}
+
+test "drying shows its condensation, and unreachable weather shows no setting" {
+  tab = open_tab("/")
+  set_weather(tab, "32", "18")
+  expect readings(tab, "drain") == ["215 L/h"]
+  enter(tab, "Chiller capacity", "500")
+  expect tab.is_visible("No setting meets the limits") and temperatures(tab) == ["32.0 °C"]
+  expect tab.count(css(".blade")) == 0
+}
