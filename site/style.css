@@ -29,12 +29,40 @@
 main {
   display: grid;
   grid-template-columns: 284px minmax(0, 1fr) 320px;
-  grid-template-areas: "inputs verdict verdict" "inputs chart handler";
-  grid-template-rows: auto 1fr;
-  gap: 16px 24px;
+  grid-template-areas:
+    "inputs verdict verdict"
+    "inputs chart handler"
+    "inputs stages stages";
+  gap: 12px 24px;
+  align-items: start;
 }
 
 .inputs { grid-area: inputs; }
 .verdict { grid-area: verdict; }
 .chart { grid-area: chart; }
 .air-handler { grid-area: handler; }
+.stages { grid-area: stages; font-size: 0.8125rem; }
+
+/* The inputs stay in reach while the answers scroll. */
+@media (width >= 1200px) {
+  .inputs { position: sticky; top: 0; max-height: 100dvh; margin: -4px -10px 0 -4px; padding: 4px 10px 12px 4px; overflow-y: auto; scrollbar-width: thin; }
+}
+
+@media (width < 1200px) {
+  main {
+    grid-template-columns: minmax(0, 1fr) 300px;
+    grid-template-areas: "verdict verdict" "chart handler" "inputs inputs" "stages stages";
+    row-gap: 20px;
+  }
+
+  .inputs { grid-template-columns: repeat(auto-fit, minmax(270px, 1fr)); }
+}
+
+@media (width < 860px) {
+  .page { padding-inline: 14px; }
+
+  main {
+    grid-template-columns: minmax(0, 1fr);
+    grid-template-areas: "verdict" "chart" "inputs" "handler" "stages";
+  }
+}

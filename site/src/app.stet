@@ -5,6 +5,7 @@ import ./state
 import ./views/air_handler { AirHandler }
 import ./views/chart { Chart }
 import ./views/inputs { Inputs }
+import ./views/stage_table { StageTable }
 import ./views/verdict { Verdict }
 
 view Page() {
@@ -15,6 +16,7 @@ view Page() {
       <Chart/>
       <AirHandler/>
       <Inputs/>
+      <StageTable/>
     </main>
   </div>
 }
