@@ -11,14 +11,14 @@ test "hot, dry weather is cooled by evaporation" {
   set_weather(tab, "37", "5")
   expect verdict(tab) == "Chillers off: Evaporation."
   expect figures(tab)
-    == ["100.0%", "Return 0.0%", "1,200 L/h", "1.20 L/kWh", "0 kW", "0% of server heat"]
+    == ["100.0%", "Return 0.0%", "1,200 L/h", "1.20 L/kWh", "0 kW", "0% of the heat"]
 }
 
 test "cool weather is mixed with return air" {
   tab = open_tab("/")
   set_weather(tab, "10", "6")
   expect verdict(tab) == "Chillers off: Mixing."
-  expect figures(tab) == ["60.0%", "Return 40.0%", "0 L/h", "0 L/kWh", "0 kW", "0% of server heat"]
+  expect figures(tab) == ["60.0%", "Return 40.0%", "0 L/h", "0 L/kWh", "0 kW", "0% of the heat"]
 }
 
 test "without its evaporator, the same hot weather needs the chiller" {
@@ -27,14 +27,15 @@ test "without its evaporator, the same hot weather needs the chiller" {
   enter(tab, "Server heat", "2000")
   tab.click("Evaporator")
   expect verdict(tab) == "Chillers on: Outside air and chiller."
-  expect figures(tab)[4..] == ["1,000 kW", "50% of server heat"]
+  expect figures(tab)[4..] == ["1,000 kW", "50% of the heat"]
 }
 
 test "weather that's too much for the chiller says how much it takes, and shows no figures" {
   tab = open_tab("/")
   set_weather(tab, "32", "18")
   enter(tab, "Chiller capacity", "1091")
-  expect verdict(tab) == "Unreachable" and figures(tab).is_empty()
+  expect verdict(tab) == "Unreachable"
+  expect figures(tab) == ["–", "No setting", "–", "No setting", "–", "No setting"]
   expect tab.is_visible("This takes 1,092 kW of chilling, and the chiller's capacity is 1,091 kW.")
   enter(tab, "Chiller capacity", "1092")
   expect verdict(tab) == "Chillers on: Recirculate and chill."
@@ -51,7 +52,7 @@ test "a dew point above the temperature shows as condensation" {
 test "a wet bulb that no air could have is pointed out" {
   tab = open_tab("/")
   enter(tab, "Wet bulb", "5")
-  expect tab.count(css(".answer .note")) == 0
+  expect tab.count(css(".note")) == 0
   enter(tab, "Temperature", "40")
   expect tab.is_visible("No air this warm has so low a wet bulb, so it's taken as perfectly dry.")
   expect tab.value("Dew point") == ""
@@ -104,4 +105,16 @@ test "limits that contradict each other are explained" {
   tab = open_tab("/")
   enter(tab, "Highest humidity", "10")
   expect tab.has_text(css(".answer"), "No air meets all of these limits at once.")
+}
+
+test "the page fits each screen, and the chart stays put whatever the verdict says" {
+  set_time_limit(120s)
+  tab = open_tab("/")
+  tab.resize(each(340, 390, 768, 1024, 1280, 1440), 900)
+  height = tab.bounding_box(css(".verdict")).height
+  for name in tab.texts(css("figcaption button")) {
+    tab.click(css("figcaption button", text: name))
+    expect tab.bounding_box(css(".verdict")).height == height
+    expect not tab.overflows_horizontally(css("html"))
+  }
 }

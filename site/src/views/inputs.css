@@ -3,7 +3,8 @@ section { display: grid; gap: 8px; align-content: start; }
 h2 { display: flex; gap: 8px; align-items: center; margin: 0; font-size: 0.9375rem; }
 h2 :global(svg) { color: var(--primary-text); }
 select { width: 100%; font-size: 0.875rem; }
-small { font-size: 0.75rem; }
+small { font-size: 0.75rem; line-height: 1.35; }
+.note { color: var(--water); font-weight: 600; }
 
 .pairs { display: grid; grid-template-columns: 1fr 1fr; gap: 8px 10px; }
 .limit { row-gap: 2px; }

@@ -26,8 +26,27 @@ view WeatherInputs() {
       <DialField dial={:moisture}/>
       <DialField dial={:pressure}/>
     </div>
-    <small class="muted">"Give humidity any way you like. The one with a dot is held."</small>
+    <WeatherNote/>
   </section>
+}
+
+view WeatherNote() {
+  live outside = state.operation.outside
+
+  if @outside.condensed() > 0 {
+    fog = state.unit(:moisture).amount(F64(@outside.condensed()))
+    <small class="note">
+      "It's foggy: {fog} more than the air can hold condenses at the intake."
+    </small>
+  } else if @outside.air.moisture == 0 and state.scenario.weather.humidity is :wet_bulb(_) {
+    <small class="note">
+      "No air this warm has so low a wet bulb, so it's taken as perfectly dry."
+    </small>
+  } else {
+    <small class="muted">
+      "Give the humidity in any of four ways. The one with a dot stays put, and the rest follow."
+    </small>
+  }
 }
 
 view RoomInputs() {

@@ -5,6 +5,7 @@ import ../rules/mode { Mode, zone_name }
 import ../rules/units { format_amount }
 import ../state
 
+// This keeps its height whatever it says, or the chart below would jump about during a drag.
 pub view Verdict() {
   <section class="verdict" data-mode={zone_name(state.operation.outcome.mode())}>
     <div class="answer" role="status">
@@ -20,44 +21,42 @@ pub view Verdict() {
           <p>{explain_obstacle(obstacle)}</p>
         }
       }
-      <WeatherNotes/>
     </div>
-    if state.figures is some(figures) { <MainFigures figures={figures}/> }
+    <dl class="figures">
+      if state.figures is some(figures) {
+        <MainFigures figures={figures}/>
+      } else {
+        for name in ["Outside damper", "Water use", "Chiller load"] {
+          <Figure name={name} amount="–" detail="No setting"/>
+        }
+      }
+    </dl>
   </section>
-}
-
-view WeatherNotes() {
-  live outside = state.operation.outside
-
-  if @outside.condensed() > 0 {
-    fog = state.unit(:moisture).amount(F64(@outside.condensed()))
-    <p class="note">"It's foggy: {fog} more than the air can hold condenses at the intake."</p>
-  } else if @outside.air.moisture == 0 and state.scenario.weather.humidity is :wet_bulb(_) {
-    <p class="note">"No air this warm has so low a wet bulb, so it's taken as perfectly dry."</p>
-  }
 }
 
 view MainFigures(figures: Figures) {
   live heat = F64(state.design.heat)
-  live water = state.unit(:water_flow)
+  live percent = state.unit(:percentage)
 
-  <dl class="figures">
-    <div>
-      <dt>"Outside damper"</dt>
-      <dd>{state.unit(:percentage).reading(figures.outside_share)}</dd>
-      <dd>"Return {state.unit(:percentage).reading(1000 - figures.outside_share)}"</dd>
-    </div>
-    <div>
-      <dt>"Water use"</dt>
-      <dd>{@water.amount(figures.evaporated)}</dd>
-      <dd>"{format_amount(figures.evaporated / @heat, places: 2)} L/kWh"</dd>
-    </div>
-    <div>
-      <dt>"Chiller load"</dt>
-      <dd>{state.unit(:power).reading(figures.chiller_load)}</dd>
-      <dd>"{format_amount(100.0 * F64(figures.chiller_load) / @heat)}% of server heat"</dd>
-    </div>
-  </dl>
+  <Figure
+    name="Outside damper"
+    amount={@percent.reading(figures.outside_share)}
+    detail="Return {@percent.reading(1000 - figures.outside_share)}"
+  />
+  <Figure
+    name="Water use"
+    amount={state.unit(:water_flow).amount(figures.evaporated)}
+    detail="{format_amount(figures.evaporated / @heat, places: 2)} L/kWh"
+  />
+  <Figure
+    name="Chiller load"
+    amount={state.unit(:power).reading(figures.chiller_load)}
+    detail="{format_amount(100.0 * F64(figures.chiller_load) / @heat)}% of the heat"
+  />
+}
+
+view Figure(name: Str, amount: Str, detail: Str) {
+  <div><dt>{name}</dt><dd>{amount}</dd><dd>{detail}</dd></div>
 }
 
 table explain_mode(mode: Mode) -> Str {
