@@ -32,6 +32,7 @@ main {
   grid-template-areas:
     "inputs verdict verdict"
     "inputs chart handler"
+    "inputs year year"
     "inputs stages stages";
   gap: 12px 24px;
   align-items: start;
@@ -41,7 +42,11 @@ main {
 .verdict { grid-area: verdict; }
 .chart { grid-area: chart; }
 .air-handler { grid-area: handler; }
-.stages { grid-area: stages; font-size: 0.8125rem; }
+.year { grid-area: year; }
+.stages { grid-area: stages; }
+
+.year, .stages { display: grid; grid-template-columns: minmax(0, 1fr); gap: 10px; padding-top: 16px; border-top: 1px solid var(--border); }
+.year h2, .stages h2 { margin: 0; font-size: 1.125rem; }
 
 /* The inputs stay in reach while the answers scroll. */
 @media (width >= 1200px) {
@@ -51,7 +56,7 @@ main {
 @media (width < 1200px) {
   main {
     grid-template-columns: minmax(0, 1fr) 300px;
-    grid-template-areas: "verdict verdict" "chart handler" "inputs inputs" "stages stages";
+    grid-template-areas: "verdict verdict" "chart handler" "inputs inputs" "year year" "stages stages";
     row-gap: 20px;
   }
 
@@ -63,6 +68,6 @@ main {
 
   main {
     grid-template-columns: minmax(0, 1fr);
-    grid-template-areas: "verdict" "chart" "inputs" "handler" "stages";
+    grid-template-areas: "verdict" "chart" "inputs" "handler" "year" "stages";
   }
 }

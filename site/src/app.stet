@@ -7,6 +7,7 @@ import ./views/chart { Chart }
 import ./views/inputs { Inputs }
 import ./views/stage_table { StageTable }
 import ./views/verdict { Verdict }
+import ./views/year_panel { YearPanel }
 
 view Page() {
   <div class="page">
@@ -16,6 +17,7 @@ view Page() {
       <Chart/>
       <AirHandler/>
       <Inputs/>
+      <YearPanel/>
       <StageTable/>
     </main>
   </div>

@@ -1,7 +1,7 @@
 // Divides the chart into zones, by the mode that each weather needs.
 import ../rules/air { Air, Moisture, Temperature, saturation }
 import ../rules/control { decide }
-import ../rules/mode { Mode }
+import ../rules/mode { Mode, all_zones }
 import ../rules/plant { Plant }
 import ./frame { Frame }
 
@@ -24,7 +24,7 @@ pub fn map_zones(plant: Plant, frame: Frame) -> List<Zone> {
   }
 
   var zones = List<Zone>()
-  for mode in Mode.all.map(mode => some(mode)) + [none] {
+  for mode in all_zones() {
     own = runs.filter(run => run.mode == mode)
     example = middle_of(own) else continue
     zones.push(Zone { mode, runs: own, example })

@@ -55,7 +55,10 @@ table free_mode(mixes: Bool, evaporates: Bool) -> Mode {
   false | true  => :evaporation
 }
 
-// Weather that has no mode is unreachable. The style sheet colors things by this name.
+// Weather is sorted into zones. There's one for each mode, and then none for the unreachable.
+pub fn all_zones() -> List<Mode?> { Mode.all.map(mode => some(mode)) + [none] }
+
+// The style sheet colors things by this name.
 pub fn zone_name(mode: Mode?) -> Text { mode?.name else "unreachable" }
 
 pub fn zone_label(mode: Mode?) -> Text { mode?.label else "Unreachable" }

@@ -19,14 +19,14 @@ StageRow is fields.Fields
 
 // The rows are in the order that the air meets them, so they can't be sorted.
 const columns = [
-  data_table.column("place", "Stage", sortable: false),
+  data_table.column("place", "Stage", sortable: false, width: 190),
   number_column("temperature", "Temperature"),
   number_column("humidity", "Humidity"),
   number_column("dew_point", "Dew point"),
   number_column("wet_bulb", "Wet bulb"),
   number_column("moisture", "Moisture"),
   number_column("enthalpy", "Enthalpy"),
-  number_column("water", "Water"),
+  data_table.column("water", "Water", sortable: false, width: 180, numeric: true),
 ]
 
 fn number_column(field: Str, label: Str) -> data_table.Column {
@@ -37,9 +37,10 @@ pub view StageTable() {
   live stages = state.operation.stages()
   live rows =
     List.filled_by(@stages.size, at => row_for(@stages[at], at > 0 and at == @stages.size - 1))
-  live table = data_table.table(@rows, row => row.place, columns, is_paged: false)
+  live table = data_table.table(@rows, row => row.place, columns)
 
   <section class="stages">
+    <h2>"The air at each stage"</h2>
     <data_table.Table table={@table} label="The air at each stage" class="in-pane"/>
   </section>
 }

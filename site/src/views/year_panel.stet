@@ -1,0 +1,110 @@
+// How the design does over a whole year.
+import fields
+import extra/data_table
+import ../rules/mode { Mode, all_zones, zone_label, zone_name }
+import ../rules/units { format_amount }
+import ../state
+import ../year/climates { Climate }
+import ../year/survey { Tally, share_of, tally }
+import ../year/year
+import ./calendar { Calendar }
+
+pub view YearPanel() {
+  <section class="year">
+    <header>
+      <h2>"Through a year"</h2>
+      <ClimatePicker/>
+    </header>
+    <Totals/>
+    <Calendar/>
+    <ModeTable/>
+  </section>
+}
+
+view ClimatePicker() {
+  <select aria-label="Climate" value={year.climate} on.change={year.choose_climate(value)}>
+    for climate in Climate.all {
+      <option value={climate.name}>"{climate.label} (made up)"</option>
+    }
+  </select>
+}
+
+view Totals() {
+  live whole = tally(year.results, _ => true)
+  live free = tally(year.results, mode => mode?.uses_chiller == false)
+  live chilled = tally(year.results, mode => mode?.uses_chiller == true)
+  live unreachable = tally(year.results, mode => mode is none)
+  live server_energy = F64(state.design.heat * (@free.hours + @chilled.hours))
+
+  <dl class="totals">
+    <Share name="Chillers off" hours={@free.hours}/>
+    <Share name="Chillers on" hours={@chilled.hours}/>
+    <Share name="Unreachable" hours={@unreachable.hours}/>
+    <div>
+      <dt>"Water use"</dt>
+      <dd>{state.unit(:water_volume).amount(@whole.water)}</dd>
+      if @server_energy > 0.0 {
+        <dd>"{format_amount(@whole.water / @server_energy, places: 2)} L/kWh"</dd>
+      }
+    </div>
+    <div>
+      <dt>"Heat chilled"</dt>
+      <dd>{megawatt_hours(@whole)}</dd>
+      <dd>
+        "Peak {state.unit(:power).reading(year.results.map(hour => hour.chilling).max() else 0)}"
+      </dd>
+    </div>
+  </dl>
+  if @unreachable.hours > 0 {
+    <p class="muted caveat">"The water and the chilling leave out the unreachable hours."</p>
+  }
+}
+
+view Share(name: Str, hours: Int) {
+  <div>
+    <dt>{name}</dt><dd>{share_of_year(hours)}</dd><dd>{hours.with_noun("hour", "hours")}</dd>
+  </div>
+}
+
+fn share_of_year(hours: Int) -> Text {
+  state.unit(:percentage).reading(share_of(hours, year.results.size))
+}
+
+fn megawatt_hours(total: Tally) -> Text { "{format_amount(F64(total.chilling) / 1000.0)} MWh" }
+
+data ModeRow { zone: Text, mode: Text, hours: Text, share: Text, water: Text, chilling: Text }
+
+ModeRow is fields.Fields
+
+const columns = [
+  data_table.column("mode", "Mode", sortable: false, width: 240),
+  data_table.column("hours", "Hours", sortable: false, numeric: true),
+  data_table.column("share", "Share", sortable: false, numeric: true),
+  data_table.column("water", "Water", sortable: false, numeric: true),
+  data_table.column("chilling", "Heat chilled", sortable: false, numeric: true),
+]
+
+view ModeTable() {
+  live rows = all_zones().filter_map(zone => row_for(zone))
+  live table = data_table.table(@rows, row => row.mode, columns)
+
+  <data_table.Table table={@table} label="The year in each mode" class="by-mode">
+    view cell(row, field) {
+      if field == "mode" { <span class="swatch" data-mode={row.zone}></span> }
+      {@table.cell_text(row, field)}
+    }
+  </data_table.Table>
+}
+
+fn row_for(zone: Mode?) -> ModeRow? {
+  total = tally(year.results, mode => mode == zone)
+  if total.hours == 0 { return none }
+  ModeRow {
+    zone: zone_name(zone),
+    mode: zone_label(zone),
+    hours: total.hours.with_commas(),
+    share: share_of_year(total.hours),
+    water: if zone is none { "–" } else { state.unit(:water_volume).amount(total.water) },
+    chilling: if zone is none { "–" } else { megawatt_hours(total) },
+  }
+}
