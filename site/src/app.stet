@@ -1,5 +1,6 @@
 // A calculator that finds when a server room can be cooled without its chillers.
 import icons { Icon }
+import widgets/toasts
 import ./rules/units { System }
 import ./state
 import ./views/air_handler { AirHandler }
@@ -20,6 +21,7 @@ view Page() {
       <YearPanel/>
       <StageTable/>
     </main>
+    <toasts.ToastList/>
   </div>
 }
 

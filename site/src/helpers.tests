@@ -14,3 +14,17 @@ pub fn set_weather(tab: BrowserTab, temperature: Str, moisture: Str) {
 pub fn verdict(tab: BrowserTab) -> Text { tab.texts(css(".answer h2, .answer strong")).join(": ") }
 
 pub fn figures(tab: BrowserTab) -> List<Text> { tab.texts(css(".figures dd")) }
+
+// `readings` gives an hour's temperature, dew point, humidity and pressure.
+pub fn epw_file(readings: fn(Int) -> Text) -> Text {
+  var text = "LOCATION,Testville,XX,USA,TMY3,0,40.0,-105.0,-7.0,1650\n" + "COMMENTS,\n".repeat(7)
+  var hour = 0
+  for month, days in [31, 28, 31, 30, 31, 30, 31, 31, 30, 31, 30, 31] {
+    for at in 0..24 * days {
+      text.add("1999,{month + 1},{at / 24 + 1},{at % 24 + 1},0,?,{readings(hour)},0\n")
+      hour += 1
+    }
+  }
+
+  text
+}

@@ -1,5 +1,7 @@
 // How the design does over a whole year.
 import fields
+import icons { Icon }
+import uploads
 import extra/data_table
 import ../rules/mode { Mode, all_zones, zone_label, zone_name }
 import ../rules/units { format_amount }
@@ -14,7 +16,15 @@ pub view YearPanel() {
     <header>
       <h2>"Through a year"</h2>
       <ClimatePicker/>
+      <uploads.FileButton
+        accept=".epw"
+        multiple={false}
+        on.files={for file in value { year.open_file(file) }}
+      >
+        <Icon name={icons.folder_open}/>"Open your site's EPW file"
+      </uploads.FileButton>
     </header>
+    if year.file_problem is some(problem) { <p class="alert danger" role="alert">{problem}</p> }
     <Totals/>
     <Calendar/>
     <ModeTable/>
@@ -23,6 +33,7 @@ pub view YearPanel() {
 
 view ClimatePicker() {
   <select aria-label="Climate" value={year.climate} on.change={year.choose_climate(value)}>
+    if year.site is some(site) { <option value="">{site.name}</option> }
     for climate in Climate.all {
       <option value={climate.name}>"{climate.label} (made up)"</option>
     }

@@ -1,5 +1,5 @@
-import test_tabs { BrowserTab, css, open_tab }
-import ../helpers { enter, verdict }
+import test_tabs { BrowserTab, css, open_tab, role }
+import ../helpers { enter, epw_file, verdict }
 import ../rules/air { saturation, sea_level }
 import ../year/climates { Climate }
 
@@ -57,4 +57,64 @@ test "the arrow keys go round the year" {
   tab.focus(css(".calendar svg"))
   for key in ["right", "left", "down"] { tab.press(key) }
   expect tab.has_text(css(".picked-hour"), "31 December, 01:00")
+}
+
+fn open_file(tab: BrowserTab, name: Str, text: Str) {
+  tab.add_file(name, "text/plain", text.bytes)
+  tab.type(css(".year input[type=file]"), name)
+}
+
+// Each day has 12 hours of mixing, 6 of evaporation, 4 of evaporation and chilling, and 2 that are
+// unreachable. A dew point of 5 °C is 5.402 g/kg, and one of 10 °C is 7.63.
+fn patterned_year() -> Text {
+  epw_file(hour => match hour % 24 {
+    0..=11 => "12.0,10.0,88,101325"
+    12..=17 => "37.0,5.0,14,101325"
+    18..=21 => "40.0,10.0,17,101325"
+    else => "45.0,35.0,59,101325"
+  })
+}
+
+test "a site's file gives totals, a table and a calendar that match a sum by hand" {
+  tab = open_tab("/")
+  open_file(tab, "site.epw", patterned_year())
+
+  // Evaporation takes 1,200 L/h. With the chiller it takes 3.017 g/kg, which is 883 L/h, and leaves
+  // 5.64 of the 12 degrees, which is 471 kW.
+  expect totals(tab) == [
+    "75.0%", "6,570 hours", "16.7%", "1,460 hours", "8.3%", "730 hours",
+    "3,917 m³", "0.49 L/kWh", "688 MWh", "Peak 471 kW",
+  ]
+  expect tab.texts(css(".year tbody :is(td, th)")).chunks(5).map(cells => cells.join(" | ")) == [
+    "Mixing | 4,380 | 50.0% | 0 m³ | 0 MWh",
+    "Evaporation | 2,190 | 25.0% | 2,628 m³ | 0 MWh",
+    "Evaporation and chiller | 1,460 | 16.7% | 1,289 m³ | 688 MWh",
+    "Unreachable | 730 | 8.3% | – | –",
+  ]
+  for (zone, from, to) in [("mixing", 0, 12), ("evaporation", 12, 18), ("unreachable", 22, 24)] {
+    expect tab.attribute(css(".calendar [data-mode={zone}]"), "d")
+      == List.filled_by(365, day => "M{day} {from}h1V{to}h-1Z").join("")
+  }
+}
+
+test "a file sets the pressure, and its site stays on the list" {
+  tab = open_tab("/")
+  open_file(tab, "high.epw", epw_file(_ => "20.0,10.0,52,83400"))
+  expect tab.value("Air pressure") == "83.4"
+  expect tab.is_visible("The air pressure is now 83.400 kPa, the mean at Testville.")
+  tab.type("Climate", "Humid tropics (made up)")
+  expect totals(tab)[1] == "0 hours"
+  tab.type("Climate", "Testville")
+  expect totals(tab)[1] == "8,760 hours"
+}
+
+test "the wrong file is explained, and changes nothing" {
+  tab = open_tab("/")
+  before = totals(tab)
+  open_file(tab, "notes.txt", "Buy filters")
+  expect tab.texts(css(".year [role=alert]"))
+    == ["Couldn't use notes.txt. It isn't an EPW weather file."]
+  expect totals(tab) == before
+  open_file(tab, "site.epw", patterned_year())
+  expect tab.count(css(".year [role=alert]")) == 0
 }

@@ -1,14 +1,22 @@
 // The year of weather that's chosen, and how the plant does in it.
+import widgets/toasts
 import ../state
 import ./calendar { Hour }
 import ./climates { Climate }
+import ./epw { Site, read_site }
 import ./survey { survey }
 
-pub var climate = Climate.four_seasons
+// A real file is under 2 MB.
+const largest_file = 20_000_000
+
+// The climate is none while the site from a file is in use.
+pub var climate: Climate? = Climate.four_seasons
+pub var site: Site? = none
+pub var file_problem: Text? = none
 
 var last_picked: Hour? = none
 
-pub live hours = @climate.hours()
+pub live hours = @climate?.hours() else (@site?.hours else panic("there's a climate or a site"))
 pub live results = survey(state.plant, @hours)
 
 // An hour stays picked only for as long as its weather is the one that's shown.
@@ -18,9 +26,44 @@ pub live picked: Hour? = if @last_picked is some(hour) and @hours[hour] == state
   none
 }
 
-pub fn choose_climate(climate: Climate) { @climate = climate }
+pub fn choose_climate(climate: Climate?) {
+  if climate is none and @site is none { return }
+  (@climate, @file_problem) = (climate, none)
+}
 
 pub fn pick(hour: Hour) {
   @last_picked = hour
   state.set_weather(@hours[hour])
+}
+
+pub action open_file(file: File) {
+  restart if running
+
+  refusal = "Couldn't use {Files.name(file)}."
+  if Files.size(file) > largest_file {
+    @file_problem = "{refusal} It's too large to be one year of weather."
+    return
+  }
+
+  // Older files spell place names in Latin-1, so this doesn't insist on UTF-8.
+  bytes = await Files.read_bytes(file) else {
+    @file_problem = "{refusal} It couldn't be read."
+    return
+  }
+
+  opened = read_site(bytes.utf8_lossy()) catch problem {
+    @file_problem = "{refusal} {problem.message()}"
+    return
+  }
+
+  use_site(opened)
+}
+
+fn use_site(site: Site) {
+  (@site, @climate, @file_problem) = (site, none, none)
+  if site.pressure is some(pressure) and state.turn(:pressure, pressure) {
+    toasts.show(
+      "The air pressure is now {state.unit(:pressure).reading(pressure)}, the mean at {site.name}."
+    )
+  }
 }
