@@ -20,9 +20,10 @@ pub data Frame {
   dampest: Moisture = 28_000,
 } where coldest < hottest and dampest > 0
 
-// Holds the weather with any fog, and every supply and return that the limits allow.
-pub fn frame_for(plant: Plant, outside: Stage) -> Frame {
-  frame = Frame {}.including(Air { ..outside.air, moisture: outside.arriving })
+// Holds the weather with any fog, every supply and return that the limits allow, and `others`.
+pub fn frame_for(plant: Plant, outside: Stage, others: [Air]) -> Frame {
+  var frame = Frame {}.including(Air { ..outside.air, moisture: outside.arriving })
+  for air in others { frame = frame.including(air) }
   warmest = plant.bands.last() else return frame
   supply = Air { temperature: warmest.temperature, moisture: warmest.dampest }
   frame.including(plant.design.return_air(supply))

@@ -21,3 +21,4 @@ text { fill: var(--muted-foreground); }
 .across { text-anchor: middle; dominant-baseline: hanging; }
 .up { dominant-baseline: central; }
 .title { text-anchor: middle; }
+.cloud { fill: var(--foreground); fill-opacity: 0.27; }

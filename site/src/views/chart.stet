@@ -1,4 +1,5 @@
 // The psychrometric chart.
+import ../chart/cloud { Dot, cloud_path, gather }
 import ../chart/curves
 import ../chart/frame { Frame, Point, bottom, frame_for, height, left, right, ticks, top, width }
 import ../chart/zones { map_zones }
@@ -7,6 +8,7 @@ import ../rules/mode { zone_name }
 import ../rules/units { format_number }
 import ../rules/weather { Weather }
 import ../state
+import ../year/year
 import ./legend { Legend }
 import ./route { Route }
 
@@ -15,7 +17,9 @@ data Drag { frame: Frame, weather_before: Weather }
 
 var drag: Drag? = none
 
-live frame = @drag?.frame else frame_for(state.plant, state.operation.outside)
+live dots: List<Dot> = if year.is_on_chart { gather(year.hours, state.design.pressure) } else { [] }
+live dotted_air = @dots.map(dot => dot.air)
+live frame = @drag?.frame else frame_for(state.plant, state.operation.outside, @dotted_air)
 live zones = map_zones(state.plant, @frame)
 
 fn start_drag(event: PointerEvent) {
@@ -76,6 +80,7 @@ pub view Chart() {
           <Grid/>
         </g>
         <HumidityCurves/>
+        if year.is_on_chart { <path class="cloud" d={cloud_path(@dots, @frame)}/> }
         if not state.plant.bands.is_empty() {
           <path class="limits" d="{@frame.line(curves.limits_outline(state.plant.bands))}Z"/>
         }

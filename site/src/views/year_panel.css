@@ -1,5 +1,6 @@
 header { display: flex; flex-wrap: wrap; gap: 8px 14px; align-items: center; }
 select { width: auto; max-width: 100%; font-size: 0.875rem; }
+label, header :global(button) { font-size: 0.875rem; }
 
 .totals { display: grid; grid-template-columns: repeat(auto-fit, minmax(6.5rem, 1fr)); gap: 10px 12px; margin: 0; }
 dt, dd { margin: 0; font-size: 0.8125rem; font-weight: 400; color: var(--muted-foreground); }

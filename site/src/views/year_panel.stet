@@ -23,6 +23,15 @@ pub view YearPanel() {
       >
         <Icon name={icons.folder_open}/>"Open your site's EPW file"
       </uploads.FileButton>
+      <label class="end">
+        <input
+          type="checkbox"
+          role="switch"
+          checked={year.is_on_chart}
+          on.change={year.show_on_chart(checked)}
+        />
+        "Plot the year on the chart"
+      </label>
     </header>
     if year.file_problem is some(problem) { <p class="alert danger" role="alert">{problem}</p> }
     <Totals/>

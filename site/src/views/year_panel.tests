@@ -118,3 +118,16 @@ test "the wrong file is explained, and changes nothing" {
   open_file(tab, "site.epw", patterned_year())
   expect tab.count(css(".year [role=alert]")) == 0
 }
+
+test "the year is plotted on the chart, whose scale grows to hold it" {
+  tab = open_tab("/")
+  open_file(tab, "site.epw", patterned_year())
+  expect tab.count(css(".cloud")) == 0 and tab.texts(css(".tick.up")).last() == "25"
+  tab.click("Plot the year on the chart")
+
+  // The commonest weather, 12 °C and 7.5 g/kg, has the largest dot, on a scale that reaches 40
+  // g/kg.
+  path = tab.attribute(css(".cloud"), "d") else ""
+  expect path.starts_with("M297.1 454m-6 0") and path.bytes.count(byte => byte == 'M') == 4
+  expect tab.texts(css(".tick.up")).last() == "40"
+}

@@ -13,6 +13,7 @@ const largest_file = 20_000_000
 pub var climate: Climate? = Climate.four_seasons
 pub var site: Site? = none
 pub var file_problem: Text? = none
+pub var is_on_chart = false
 
 var last_picked: Hour? = none
 
@@ -30,6 +31,8 @@ pub fn choose_climate(climate: Climate?) {
   if climate is none and @site is none { return }
   (@climate, @file_problem) = (climate, none)
 }
+
+pub fn show_on_chart(is_shown: Bool) { @is_on_chart = is_shown }
 
 pub fn pick(hour: Hour) {
   @last_picked = hour
