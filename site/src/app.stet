@@ -1,6 +1,8 @@
 // A calculator that finds when a server room can be cooled without its chillers.
 import icons { Icon }
 import widgets/toasts
+import ./address
+import ./rules/scenario { Scenario }
 import ./rules/units { System }
 import ./state
 import ./views/air_handler { AirHandler }
@@ -30,7 +32,18 @@ view Masthead() {
     <Icon name={icons.wind}/>
     <h1>"Cooling With Outside Air"</h1>
     <p class="muted wide-only">"When can the chillers stay off?"</p>
-    <div class="segmented end" role="group" aria-label="Units">
+    <button
+      class="ghost end"
+      aria-label="Reset"
+      disabled={state.scenario == Scenario {}}
+      on.click={reset()}
+    >
+      <Icon name={icons.rotate_ccw}/><span class="wide-only">"Reset"</span>
+    </button>
+    <button class="ghost" aria-label="Copy link" on.click={address.copy_link()}>
+      <Icon name={icons.link}/><span class="wide-only">"Copy link"</span>
+    </button>
+    <div class="segmented" role="group" aria-label="Units">
       for system in System.all {
         <button aria-pressed={system == state.system} on.click={state.set_system(system)}>
           {system.label}
@@ -38,4 +51,12 @@ view Masthead() {
       }
     </div>
   </header>
+}
+
+action reset() {
+  overlap if running
+
+  before = copy state.scenario
+  state.set_scenario(Scenario {})
+  if await toasts.show_with_button("The inputs are reset.", "Undo") { state.set_scenario(before) }
 }

@@ -118,3 +118,19 @@ test "the page fits each screen, and the chart stays put whatever the verdict sa
     expect not tab.overflows_horizontally(css("html"))
   }
 }
+
+test "a reset can be undone" {
+  tab = open_tab("/")
+  expect tab.is_disabled("Reset")
+  enter(tab, "Highest temperature", "32")
+  tab.click("Reset")
+  expect tab.value("Highest temperature") == "27"
+    and tab.value("Slide the highest temperature") == "270"
+  tab.click("Undo")
+  expect tab.value("Highest temperature") == "32"
+}
+
+test "no run of clicks and typing makes the page panic" {
+  set_time_limit(120s)
+  open_tab("/").run_random_steps(80)
+}

@@ -21,6 +21,8 @@ pub fn unit(quantity: Quantity) -> Unit { quantity.unit(@system) }
 
 pub fn set_system(system: System) { @system = system }
 
+pub fn set_scenario(scenario: Scenario) { @scenario = scenario }
+
 // Returns false if the value is out of the dial's range.
 pub fn turn(dial: Dial, value: Int) -> Bool { @scenario.turn(dial, value) }
 

@@ -1,0 +1,41 @@
+import test_tabs { css, open_tab, wait }
+import ./helpers { enter, figures, set_weather }
+
+with test_tabs
+
+test "a reload keeps the inputs, the units and the climate" {
+  tab = open_tab("/")
+  set_weather(tab, "33", "7")
+  enter(tab, "Lowest temperature", "29")
+  tab.click("Evaporator")
+  tab.click("°F")
+  tab.type("Climate", "Cold north (made up)")
+  before = figures(tab)
+  wait(1s)
+  tab.reload()
+  expect figures(tab) == before and not tab.is_checked("Evaporator")
+  expect tab.value("Lowest temperature") == "84.2" and tab.value("Climate") == "cold_north"
+}
+
+test "a link that's copied straight after a change has that change" {
+  tab = open_tab("/")
+  enter(tab, "Server heat", "2500")
+  tab.click("Copy link")
+  expect tab.is_visible("The link is copied.")
+  (_, query) = "{tab.copied() else ""}".cut('?')
+  expect open_tab("/?{query else ""}", browser: "other").value("Server heat") == "2500"
+}
+
+test "writing the address doesn't disturb a field that's half typed" {
+  tab = open_tab("/")
+  enter(tab, "Server heat", "2500")
+  tab.type("Temperature", "3")
+  wait(1s)
+  expect tab.is_focused("Temperature") and tab.value("Temperature") == "3"
+}
+
+test "a damaged link says so, and none of it is used" {
+  tab = open_tab("/?inputs=heat.2500~rise.9999")
+  expect tab.is_visible("That link is damaged, so these are the usual inputs.")
+  expect tab.value("Server heat") == "1000"
+}
