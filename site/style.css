@@ -33,7 +33,8 @@ main {
     "inputs verdict verdict"
     "inputs chart handler"
     "inputs year year"
-    "inputs stages stages";
+    "inputs stages stages"
+    "inputs assumptions assumptions";
   gap: 12px 24px;
   align-items: start;
 }
@@ -44,9 +45,12 @@ main {
 .air-handler { grid-area: handler; }
 .year { grid-area: year; }
 .stages { grid-area: stages; }
+.assumptions { grid-area: assumptions; }
 
-.year, .stages { display: grid; grid-template-columns: minmax(0, 1fr); gap: 10px; padding-top: 16px; border-top: 1px solid var(--border); }
-.year h2, .stages h2 { margin: 0; font-size: 1.125rem; }
+.year, .stages, .assumptions { display: grid; grid-template-columns: minmax(0, 1fr); gap: 10px; }
+.stages, .assumptions { margin-top: 20px; }
+.year { padding-top: 16px; border-top: 1px solid var(--border); }
+:is(.year, .stages, .assumptions) h2 { margin: 0; font-size: 1.125rem; }
 
 /* The inputs stay in reach while the answers scroll. */
 @media (width >= 1200px) {
@@ -56,7 +60,13 @@ main {
 @media (width < 1200px) {
   main {
     grid-template-columns: minmax(0, 1fr) 300px;
-    grid-template-areas: "verdict verdict" "chart handler" "inputs inputs" "year year" "stages stages";
+    grid-template-areas:
+      "verdict verdict"
+      "chart handler"
+      "inputs inputs"
+      "year year"
+      "stages stages"
+      "assumptions assumptions";
     row-gap: 20px;
   }
 
@@ -65,9 +75,12 @@ main {
 
 @media (width < 860px) {
   .page { padding-inline: 14px; }
+  .masthead { gap: 6px; }
+  .masthead h1 { font-size: 1rem; }
+  .masthead .ghost { padding-inline: 6px; }
 
   main {
     grid-template-columns: minmax(0, 1fr);
-    grid-template-areas: "verdict" "chart" "inputs" "handler" "year" "stages";
+    grid-template-areas: "verdict" "chart" "inputs" "handler" "year" "stages" "assumptions";
   }
 }

@@ -6,6 +6,7 @@ import ./rules/scenario { Scenario }
 import ./rules/units { System }
 import ./state
 import ./views/air_handler { AirHandler }
+import ./views/assumptions { Assumptions }
 import ./views/chart { Chart }
 import ./views/inputs { Inputs }
 import ./views/stage_table { StageTable }
@@ -22,6 +23,7 @@ view Page() {
       <Inputs/>
       <YearPanel/>
       <StageTable/>
+      <Assumptions/>
     </main>
     <toasts.ToastList/>
   </div>

@@ -1,0 +1,29 @@
+// What someone should know before they rely on the numbers.
+
+pub view Assumptions() {
+  <section class="assumptions">
+    <h2>"How it's worked out"</h2>
+    <dl>
+      <Assumption name="The room is steady">
+        "Servers add heat and no water, so the return air is the supply, only warmer. "
+        "The fans move just enough air for the rise that you give. Count their heat with the servers'."
+      </Assumption>
+      <Assumption name="The chiller comes last">
+        "Mixing is tried first, then evaporation, at each tenth of a degree Celsius within the limits. "
+        "If neither will do, the setting with the least chilling is used."
+      </Assumption>
+      <Assumption name="The equipment is ideal">
+        "A damper's position is its share of the airflow. Water use is what evaporates, with no bleed-off. "
+        "Check that your evaporator is as effective as the diagram asks."
+      </Assumption>
+      <Assumption name="A coil dries only as it cools">
+        "It pulls the air toward saturation at its own temperature, and there's no heater. "
+        "Its load is the heat that it removes, and not the electricity that it uses."
+      </Assumption>
+    </dl>
+  </section>
+}
+
+view Assumption(name: Str, children: view()) {
+  <div><dt>{name}</dt><dd>children()</dd></div>
+}
