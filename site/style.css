@@ -28,7 +28,7 @@
 
 main {
   display: grid;
-  grid-template-columns: 284px minmax(0, 1fr) 320px;
+  grid-template-columns: 284px minmax(0, 1fr) clamp(320px, 22vw, 390px);
   grid-template-areas:
     "inputs verdict verdict"
     "inputs chart handler"
@@ -70,7 +70,6 @@ main {
     row-gap: 20px;
   }
 
-  .inputs { grid-template-columns: repeat(auto-fit, minmax(270px, 1fr)); }
 }
 
 @media (width < 860px) {

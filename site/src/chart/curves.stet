@@ -16,6 +16,13 @@ pub fn humidity_curve(humidity: RelativeHumidity, frame: Frame, pressure: Pressu
   curve
 }
 
+// Just inside where a curve leaves the chart.
+pub fn label_spot(curve: [Air], frame: Frame) -> Air? {
+  curve.last_where(
+    air => air.moisture < frame.dampest * 19 / 20 and air.temperature < frame.hottest
+  )
+}
+
 // The outline of all the air that can exist.
 pub fn unsaturated_area(frame: Frame, pressure: Pressure) -> List<Air> {
   curve = humidity_curve(1000, frame, pressure)

@@ -57,6 +57,11 @@ pub fn stops(operation: Operation, frame: Frame) -> List<Stop> {
 
   var taken = found.map(stop => stop.point)
   for leg in legs(operation) { taken.append(leg.way.map(air => frame.point(air))) }
+  if operation.outside.condensed() > 0 {
+    // A line goes up from here to the drop of fog.
+    taken.append(label_points(found[0].point, :above))
+  }
+
   for edit stop in found {
     stop.side = roomiest_side(stop.point, taken)
     taken.append(label_points(stop.point, stop.side))
@@ -98,5 +103,8 @@ pub fn Leg.arrow(self, frame: Frame) -> (Point, F64)? {
   (start, end) = (frame.point(try @way.first()), frame.point(try @way.last()))
   (dx, dy) = (end.x - start.x, end.y - start.y)
   if dx.hypot(dy) < 36.0 or @way.size < 3 { return none }
-  (frame.point(@way[@way.size / 2]), dy.atan2(dx).to_degrees())
+
+  // The servers' leg often lies along another, so its arrowhead keeps out of the middle.
+  along = if @process == :servers { @way.size * 3 / 4 } else { @way.size / 2 }
+  (frame.point(@way[along]), dy.atan2(dx).to_degrees())
 }

@@ -9,9 +9,10 @@ pub data Figures {
   outside_share: Int,
   // In cubic meters a second, where it enters the servers.
   airflow: F64,
-  // In liters an hour.
+  // In liters an hour. Water condenses on the coil, and fog drains at the intake.
   evaporated: F64,
   condensed: F64,
+  fog: F64,
   // In kilowatts.
   chiller_load: Int,
 }
@@ -21,12 +22,12 @@ pub fn figures_for(operation: Operation, design: Design) -> Figures? {
   :runs(_, setting) = operation.outcome else return none
   (outside, blend) = (operation.outside.air, setting.blend)
   wetting = setting.wetting(outside)
-  fog = blend.outside * operation.outside.condensed()
   Figures {
     outside_share: rounded_quotient(1000 * blend.outside, blend.total()),
     airflow: mass_flow(design) * setting.supply.volume(design.pressure),
     evaporated: liters_an_hour(max(0, wetting), setting, design),
-    condensed: liters_an_hour(max(0, -wetting) + fog, setting, design),
+    condensed: liters_an_hour(max(0, -wetting), setting, design),
+    fog: liters_an_hour(blend.outside * operation.outside.condensed(), setting, design),
     chiller_load: setting.chiller_load(design, outside),
   }
 }

@@ -30,7 +30,8 @@ test "the coil's condensate" {
 test "fog drains from just the air that's let in" {
   // Air at 10 °C holds 7.63 g/kg, and 60% of the airflow is from outside.
   figures = figures_in(Weather { temperature: 100, humidity: :moisture(8630) })
-  expect figures.outside_share == 600 and figures.condensed.is_near(0.6 * 292.68, 0.1)
+  expect figures.outside_share == 600 and figures.fog.is_near(0.6 * 292.68, 0.1)
+  expect figures.condensed == 0.0
 }
 
 test "from 40 °C to 27 °C is 62% of the way to a wet bulb of 19 °C" {

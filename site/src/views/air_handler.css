@@ -23,7 +23,7 @@ text { font-size: 12px; text-anchor: end; font-variant-numeric: tabular-nums; }
 .name { fill: var(--muted-foreground); }
 .reading { fill: currentColor; font-size: 15px; font-weight: 650; }
 .middle { text-anchor: middle; }
-.stalled { fill: var(--foreground); font-size: 15px; font-weight: 650; text-anchor: middle; translate: 49px; }
+.stalled { fill: var(--foreground); font-size: 15px; font-weight: 650; }
 .thermometer rect { stroke: var(--border); stroke-width: 1; }
 .thermometer text { fill: var(--foreground); font-weight: 600; text-anchor: middle; dominant-baseline: central; }
 

@@ -26,7 +26,7 @@ pub view AirHandler() {
         <Equipment figures={figures}/>
         <Thermometers treatment={treatment}/>
       } else {
-        <text class="stalled" x="160" y="280">"No setting meets the limits"</text>
+        <text class="stalled middle" x="209" y="280">"No setting"</text>
       }
       <Thermometer stage={state.operation.outside} x={supply_x} y={40.0}/>
       <Servers/>
@@ -127,6 +127,11 @@ view Equipment(figures: Figures) {
   if figures.condensed > 0.0 {
     <g class="drain" data-part="drain">
       <Caption name="Condensation" reading={@water.amount(figures.condensed)} x={256.0} y={302.0}/>
+    </g>
+  }
+  if figures.fog > 0.0 {
+    <g class="drain" data-part="fog">
+      <Caption name="Fog drained" reading={@water.amount(figures.fog)} x={98.0} y={38.0}/>
     </g>
   }
   <g data-part="fan">

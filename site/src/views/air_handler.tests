@@ -40,6 +40,12 @@ test "drying shows its condensation, and unreachable weather shows no setting" {
   set_weather(tab, "32", "18")
   expect readings(tab, "drain") == ["215 L/h"]
   enter(tab, "Chiller capacity", "500")
-  expect tab.is_visible("No setting meets the limits") and temperatures(tab) == ["32.0 °C"]
+  expect tab.count(css(".stalled")) == 1 and temperatures(tab) == ["32.0 °C"]
   expect tab.count(css(".blade")) == 0
+}
+
+test "fog drains at the intake, and not at the coil" {
+  tab = open_tab("/")
+  set_weather(tab, "10", "8.63")
+  expect readings(tab, "fog") == ["176 L/h"] and readings(tab, "drain").is_empty()
 }

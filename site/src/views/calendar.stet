@@ -78,7 +78,7 @@ view PickedHour() {
       "{describe_hour(hour)}, {temperature} at {humidity}: "
       <strong>{zone_label(state.operation.outcome.mode())}</strong>
     } else {
-      <span class="muted">"Pick any hour to see it on the chart, whose colors these are."</span>
+      <span class="muted">"The colors are the chart's. Pick any hour to see it there."</span>
     }
   </p>
 }

@@ -17,7 +17,9 @@ svg { --zoom: 1.05; font-size: calc(13px * var(--zoom)); }
 .axis { fill: none; stroke: var(--muted-foreground); }
 
 text { fill: var(--muted-foreground); }
-.curve-label { fill: var(--foreground); fill-opacity: 0.7; font-size: 0.92em; text-anchor: end; }
+.curve-label { fill: var(--foreground); fill-opacity: 0.7; font-size: 0.85em; translate: 7px; }
+.curve-label.before { text-anchor: end; translate: -5px; }
+.tick, .title { font-size: 0.92em; }
 .across { text-anchor: middle; dominant-baseline: hanging; }
 .up { dominant-baseline: central; }
 .title { text-anchor: middle; }

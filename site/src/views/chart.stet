@@ -120,13 +120,11 @@ view HumidityCurves() {
   for percent in [20, 40, 60, 80, 100] {
     curve = curves.humidity_curve(10 * percent, @frame, state.design.pressure)
     <path class="humidity" class.saturation={percent == 100} d={@frame.line(curve)}/>
-    if curve.last_where(
-      air => air.moisture < @frame.dampest * 19 / 20 and air.temperature < @frame.hottest - 5
-    ) is some(end) {
-      <text class="curve-label" x={@frame.point(end).x - 5.0} y={@frame.point(end).y}>
-        if percent == 100 { "Saturation" } else { "{percent}%" }
-      </text>
-    }
+    end = @frame.point(curves.label_spot(curve, @frame) else continue)
+    is_before = percent == 100 or end.x > right - 60.0
+    <text class="curve-label" class.before={is_before} x={end.x} y={end.y}>
+      if percent == 100 { "Saturation" } else { "{percent}%" }
+    </text>
   }
 }
 

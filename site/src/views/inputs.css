@@ -1,5 +1,7 @@
-.inputs { display: grid; gap: 18px; align-content: start; }
-section { display: grid; gap: 8px; align-content: start; }
+section { display: grid; gap: 8px; padding-bottom: 18px; break-inside: avoid; }
+
+@media (width < 1200px) { .inputs { columns: 270px; column-gap: 28px; } }
+
 h2 { display: flex; gap: 8px; align-items: center; margin: 0; font-size: 0.9375rem; }
 h2 :global(svg) { color: var(--primary-text); }
 select { width: 100%; font-size: 0.875rem; }
