@@ -108,7 +108,7 @@ view ModeTable() {
   live rows = all_zones().filter_map(zone => row_for(zone))
   live table = data_table.table(@rows, row => row.mode, columns)
 
-  <data_table.Table table={@table} label="The year in each mode" cards={false}>
+  <data_table.Table table={@table} label="The year in each mode">
     view cell(row, field) {
       if field == "mode" { <span class="swatch" data-mode={row.zone}></span> }
       {@table.cell_text(row, field)}
