@@ -27,10 +27,6 @@ pub fn find(plant: Plant, outside: Air) -> Setting? {
 
   var best: Setting? = none
   for at, band in plant.bands {
-    invariant if best is some(found) {
-      found.blend.total() == 1000 and runs_chilled(plant.design, outside, found)
-    }
-
     invariant every other: Setting {
       every tried in plant.bands[..at] {
         if tried.holds(other.supply) { is_no_worse(best, other, plant, outside) }

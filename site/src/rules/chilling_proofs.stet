@@ -47,17 +47,15 @@ proof fn opening_is_exact(plant: Plant, outside: Air, setting: Setting) {
   excess = outside.moisture - supply.moisture
   pull = supply.moisture - coil.moisture
   drop = supply.temperature + plant.design.rise - outside.temperature
+
+  // The water to take out and the cooling to do it with are both linear in the opening.
   prove surplus_water(outside, setting) == opening * excess
   prove surplus_warmth(plant.design, outside, setting) == 1000 * plant.design.rise - opening * drop
   if excess > 0 and pull > 0 {
     demand = excess * (supply.temperature - coil.temperature) + drop * pull
     spare = plant.design.rise * pull
     prove coil_can_dry(plant.design, outside, setting) == (opening * demand <= 1000 * spare)
-    if demand > spare {
-      prove (opening * demand <= 1000 * spare) == (opening <= 1000 * spare / demand)
-    } else {
-      prove opening * demand <= 1000 * spare
-    }
+    if demand <= spare { prove opening * demand <= 1000 * spare }
   }
 }
 
@@ -83,19 +81,10 @@ proof fn best_supply_is_no_worse(band: Band, plant: Plant, outside: Air, other: 
   claim surplus_heat(plant.design, outside, moved) <= surplus_heat(plant.design, outside, other)
 
   opening = other.blend.outside
-  prove surplus_water(outside, moved) == opening * (outside.moisture - moved.supply.moisture)
-  prove surplus_water(outside, other) == opening * (outside.moisture - other.supply.moisture)
   prove opening == 0 or moved.supply.moisture >= other.supply.moisture
   prove surplus_water(outside, moved) <= surplus_water(outside, other)
   prove surplus_warmth(plant.design, outside, moved) == surplus_warmth(plant.design, outside, other)
   drying_cools(plant, outside, other)
-  if surplus_water(outside, moved) > 0 {
-    (coil, warmth) = (plant.coil_surface, surplus_warmth(plant.design, outside, other))
-    span = band.temperature - coil.temperature
-    prove surplus_water(outside, moved) * span <= surplus_water(outside, other) * span
-    prove warmth * (other.supply.moisture - coil.moisture)
-      <= warmth * (moved.supply.moisture - coil.moisture)
-  }
 }
 
 // If the chiller works at one opening and isn't needed with the dampers wide open, then somewhere
@@ -117,17 +106,15 @@ proof fn free_between(band: Band, plant: Plant, outside: Air, other: Setting) {
   lack = supply.enthalpy() - outside.enthalpy()
   (opening, total) = (other.blend.outside, other.blend.total())
   drying_cools(plant, outside, other)
-  prove surplus_water(outside, other) == opening * (outside.moisture - other.supply.moisture)
   prove opening * (gain + lack) <= total * gain
   prove design.least_outside_air * total * (gain + lack) <= 1000 * opening * (gain + lack)
-  prove design.least_outside_air * (gain + lack) <= 1000 * gain
-  prove band.holds(supply)
   prove runs_free(design, outside, Setting {
     blend: Blend { outside: gain, returned: lack },
     supply,
   })
 }
 
+// The setting that's tried in a band is no worse than any other in it.
 proof fn beats(band: Band, plant: Plant, outside: Air, other: Setting) {
   require is_band_of(band, plant) and not has_free_cooling(plant.design, outside)
   claim if band.holds(other.supply) {
@@ -155,6 +142,5 @@ proof fn beats(band: Band, plant: Plant, outside: Air, other: Setting) {
     drying_cools(plant, outside, chosen)
     prove surplus_water(outside, chosen) == opening * (outside.moisture - supply.moisture)
     if surplus_heat(design, outside, chosen) <= 0 { free_between(band, plant, outside, other) }
-    prove find_in(band, plant, outside) == chosen
   }
 }

@@ -59,17 +59,7 @@ pub fn decide(plant: Plant, outside: Air) -> Outcome {
 
   setting = chilling.find(plant, outside) else return :unreachable(obstacle(plant, outside))
   load = setting.chiller_load(plant.design, outside)
-  if load > plant.design.chiller_capacity {
-    prove every other: Setting {
-      if other.blend.total() == 1000 and runs_chilled(design, outside, other) {
-        not fits_chiller(design, outside, other)
-      }
-    } by {
-      more_load_fits_no_better(design, outside, setting, other)
-    }
-
-    return :unreachable(:chiller_too_small(load))
-  }
+  if load > plant.design.chiller_capacity { return :unreachable(:chiller_too_small(load)) }
 
   :runs(mode_of(setting, plant.design, outside), setting)
 }
@@ -88,10 +78,4 @@ fn obstacle(plant: Plant, outside: Air) -> Obstacle {
   supply = Air { temperature: band.temperature, moisture: max(outside.moisture, band.driest) }
   nearly_shut = Setting { blend: Blend.per_thousand(design.least_outside_air), supply }
   if nearly_shut.chilling(design, outside) < 0 { :too_cold } else { :coil_too_warm }
-}
-
-proof fn more_load_fits_no_better(design: Design, outside: Air, least: Setting, other: Setting) {
-  require least.blend.total() == other.blend.total()
-  require surplus_heat(design, outside, least) <= surplus_heat(design, outside, other)
-  claim if fits_chiller(design, outside, other) { fits_chiller(design, outside, least) }
 }

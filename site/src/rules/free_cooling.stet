@@ -12,7 +12,6 @@ pub fn find(plant: Plant, outside: Air) -> Setting? {
 
   var best: Setting? = none
   for at, band in plant.bands {
-    invariant if best is some(found) { runs_free(plant.design, outside, found) }
     invariant if best is none {
       every tried in plant.bands[..at] { find_in(tried, plant.design, outside) is none }
     }
@@ -68,7 +67,6 @@ proof fn only_so_much_warming(design: Design, outside: Air, setting: Setting) {
   if runs_free(design, outside, setting) {
     blend = setting.blend
     prove blend.outside * (gain + lack) == blend.total() * gain
-    prove blend.outside > 0
     prove 1000 * blend.outside * gain >= design.least_outside_air * blend.total() * gain
   }
 }
