@@ -167,3 +167,38 @@ test "the arrow keys move the weather, and stop at dry air" {
   tab.press("shift+down")
   expect entered_weather(tab) == (15.5, 0.0)
 }
+
+fn passes_through(tab: BrowserTab, selector: Str, celsius: F64, grams: F64) -> Bool {
+  "{tab.attribute(css(selector), "d") else ""}L".replace("Z", "")
+    .contains("{coordinates(celsius, grams)}L")
+}
+
+test "the saturation curve is where air is saturated, and the zones are clipped to it" {
+  tab = open_tab("/")
+  for selector in [".saturation", "#unsaturated path"] {
+    expect passes_through(tab, selector, 10.0, 7.63) and passes_through(tab, selector, 20.0, 14.695)
+  }
+
+  expect tab.count(css("[clip-path*=unsaturated] > .zone")) == 8
+  enter(tab, "Air pressure", "80")
+  expect passes_through(tab, ".saturation", 20.0, 18.73)
+}
+
+test "the limits are outlined at their corners" {
+  tab = open_tab("/")
+  for (celsius, grams) in [(18.0, 5.595), (27.0, 5.595), (27.0, 10.647), (18.0, 7.697)] {
+    expect passes_through(tab, ".limits", celsius, grams)
+  }
+}
+
+test "the scales' marks are at their values, in either system" {
+  tab = open_tab("/")
+  tab.click("°F")
+  (x, y) = place_of(10.0, 20.0)
+  expect number_in(tab, css(".tick.across", text: "50"), "x").is_near(x, 0.01)
+  expect number_in(tab, css(".tick.up", text: "140"), "y").is_near(y, 0.01)
+}
+
+fn number_in(tab: BrowserTab, target: Str, attribute: Str) -> F64 {
+  tab.attribute(target, attribute)?.to_float() else panic("it has a number")
+}
