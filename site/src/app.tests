@@ -12,6 +12,8 @@ test "hot, dry weather is cooled by evaporation" {
   expect verdict(tab) == "Chillers off: Evaporation."
   expect figures(tab)
     == ["100.0%", "Return 0.0%", "1,200 L/h", "1.20 L/kWh", "0 kW", "0% of the heat"]
+  enter(tab, "Server heat", "500")
+  expect figures(tab)[2..4] == ["600 L/h", "1.20 L/kWh"]
 }
 
 test "cool weather is mixed with return air" {
@@ -96,6 +98,8 @@ test "a guideline sets the limits, and the fields and sliders keep in step" {
   expect tab.value("Slide the highest temperature") == "350"
   tab.type("Slide the highest temperature", "300")
   expect tab.value("Highest temperature") == "30" and tab.value("Guideline") == ""
+  tab.type("Slide the lowest dew point", "20")
+  expect tab.value("Lowest dew point") == "2"
   enter(tab, "Lowest temperature", "33")
   expect tab.value("Highest temperature") == "33"
     and tab.value("Slide the lowest temperature") == "330"

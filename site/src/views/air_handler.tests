@@ -21,6 +21,8 @@ test "the dampers' captions and blades show a mix of 60 to 40" {
   expect readings(tab, "return-damper") == ["40.0%"]
   expect blade_angle(tab, "outside-damper").contains("54deg")
   expect blade_angle(tab, "return-damper").contains("36deg")
+  expect tab.count(css(".stream[stroke-width='19.2']")) == 2
+  expect tab.count(css(".stream[stroke-width='13.8']")) == 1
   expect tab.count(css(".air-handler .idle")) == 2 and readings(tab, "drain").is_empty()
 }
 

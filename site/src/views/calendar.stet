@@ -1,13 +1,27 @@
 // Every hour of the year, colored by its mode. The days go across, and each day's hours go down.
 import ../rules/mode { Mode, all_zones, zone_label, zone_name }
+import ../rules/weather { Weather }
 import ../state
 import ../year/calendar { Month, days_in_year, describe_hour, hours_in_year }
 import ../year/survey { HourResult }
 import ../year/year
 
-var is_dragging = false
+// This is none unless a drag is under way.
+var weather_before_drag: Weather? = none
 
-fn pick_at(event: PointerEvent) {
+fn start_drag(event: PointerEvent) {
+  if event.button != 0 { return }
+  @weather_before_drag = state.scenario.weather
+  follow_pointer(event)
+}
+
+// A finger that lands here to scroll the page didn't mean to pick an hour.
+fn cancel_drag() {
+  if @weather_before_drag.take() is some(weather) { state.set_weather(weather) }
+}
+
+fn follow_pointer(event: PointerEvent) {
+  if @weather_before_drag is none { return }
   day = (F64(days_in_year) * event.x / event.width).to_int_clamped(0, days_in_year - 1)
   year.pick(24 * day + (24.0 * event.y / event.height).to_int_clamped(0, 23))
 }
@@ -38,13 +52,10 @@ pub view Calendar() {
         tabindex="0"
         aria-label="Calendar of the year's hours"
         aria-description="The arrow keys move from hour to hour, and from day to day."
-        on.pointerdown={
-          @is_dragging = event.button == 0
-          if @is_dragging { pick_at(event) }
-        }
-        on.pointermove={if @is_dragging { pick_at(event) }}
-        on.pointerup={@is_dragging = false}
-        on.pointercancel={@is_dragging = false}
+        on.pointerdown={start_drag(event)}
+        on.pointermove={follow_pointer(event)}
+        on.pointerup={@weather_before_drag = none}
+        on.pointercancel={cancel_drag()}
         on.keydown={step(event)}
       >
         for zone in all_zones() key zone {

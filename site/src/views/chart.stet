@@ -119,7 +119,12 @@ view Grid() {
 view HumidityCurves() {
   for percent in [20, 40, 60, 80, 100] {
     curve = curves.humidity_curve(10 * percent, @frame, state.design.pressure)
-    <path class="humidity" class.saturation={percent == 100} d={@frame.line(curve)}/>
+    <path
+      class="humidity"
+      class.saturation={percent == 100}
+      data-percent={percent}
+      d={@frame.line(curve)}
+    />
     end = @frame.point(curves.label_spot(curve, @frame) else continue)
     is_before = percent == 100 or end.x > right - 60.0
     <text class="curve-label" class.before={is_before} x={end.x} y={end.y}>

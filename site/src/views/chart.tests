@@ -202,3 +202,21 @@ test "the scales' marks are at their values, in either system" {
 fn number_in(tab: BrowserTab, target: Str, attribute: Str) -> F64 {
   tab.attribute(target, attribute)?.to_float() else panic("it has a number")
 }
+
+test "a right click or an interrupted touch leaves the weather alone" {
+  tab = open_wide()
+  tab.right_click(css(".chart > svg"))
+  expect tab.value("Temperature") == "6"
+  tab.finger_down(css(".chart > svg"), 600.0, 450.0)
+  expect tab.value("Temperature") != "6"
+  tab.cancel_touch()
+  expect tab.value("Temperature") == "6" and tab.count(css(".dragging")) == 0
+}
+
+test "the lines of humidity and of wet bulb are where the air has those values" {
+  tab = open_tab("/")
+  expect passes_through(tab, ".humidity[data-percent='60']", 18.0, 7.697)
+
+  // From saturation at 20 °C, each degree is 0.41 g/kg less.
+  expect passes_through(tab, ".wet-bulb[d^='M{coordinates(20.0, 14.695)}']", 50.0, 2.395)
+}

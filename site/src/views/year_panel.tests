@@ -47,6 +47,9 @@ test "an hour that's picked becomes the weather, until the weather is changed" {
   expected = Climate.four_seasons.hours()[195 * 24 + 15]
   expect tab.value("Temperature") == "{F64(expected.temperature) / 10.0}"
   expect tab.has_text(css(".picked-hour"), "15 July, 15:00") and tab.count(css(".picked")) == 1
+  (dot, calendar) = (tab.bounding_box(css(".picked")), tab.bounding_box(css(".calendar svg")))
+  expect ((dot.x + dot.width / 2.0 - calendar.x) / calendar.width).is_near(195.5 / 365.0, 0.002)
+  expect ((dot.y + dot.height / 2.0 - calendar.y) / calendar.height).is_near(15.5 / 24.0, 0.01)
   expect verdict(tab).contains(tab.texts(css(".picked-hour strong"))[0])
   enter(tab, "Temperature", "1")
   expect tab.count(css(".picked")) == 0
@@ -130,4 +133,12 @@ test "the year is plotted on the chart, whose scale grows to hold it" {
   path = tab.attribute(css(".cloud"), "d") else ""
   expect path.starts_with("M297.1 454m-6 0") and path.bytes.count(byte => byte == 'M') == 4
   expect tab.texts(css(".tick.up")).last() == "40"
+}
+
+test "a touch that's interrupted picks nothing" {
+  tab = open_tab("/")
+  tab.finger_down(css(".calendar svg"), 195.5, 15.5)
+  expect tab.count(css(".picked")) == 1
+  tab.cancel_touch()
+  expect tab.count(css(".picked")) == 0 and tab.value("Temperature") == "6"
 }
