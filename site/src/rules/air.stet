@@ -2,6 +2,9 @@
 //
 // Every quantity is a whole number of some small unit, so that heat and water balance exactly and
 // the rules about them can be proved.
+import ./rounding { rounded_quotient }
+
+part saturation_curve
 
 // In tenths of a degree Celsius.
 pub type Temperature = Int where -600 <= it <= 700
@@ -27,7 +30,7 @@ pub const heat_per_tenth_degree = 41
 
 // A kilogram of dry air weighs as much as the same number of molecules in this many milligrams of
 // water vapor.
-const vapor_weight = 621_945.0
+const vapor_weight = 621_945
 
 const dry_air_gas_constant = 287.042
 
@@ -47,14 +50,17 @@ pub fn moisture_at(
   humidity: RelativeHumidity,
   pressure: Pressure,
 ) -> Moisture {
-  vapor = saturation_pressure(temperature) * F64(humidity) / 1000.0
-  (vapor_weight * vapor / (F64(pressure) - vapor)).round().to_int_clamped(0, max_moisture)
+  moisture_of(saturation_curve.at(temperature) * humidity / 1000, pressure)
+}
+
+fn moisture_of(vapor: VaporPressure, pressure: Pressure) -> Moisture {
+  rounded_quotient(vapor_weight * vapor, steps_per_pascal * pressure - vapor)
 }
 
 pub fn Air.relative_humidity(self, pressure: Pressure) -> RelativeHumidity {
   // In deep cold a milligram is a large step, so rounding could leave saturated air short of 100%.
   if @moisture >= saturation(@temperature, pressure) { return 1000 }
-  vapor = F64(pressure) * F64(@moisture) / (vapor_weight + F64(@moisture))
+  vapor = F64(pressure) * F64(@moisture) / F64(vapor_weight + @moisture)
   (1000.0 * vapor / saturation_pressure(@temperature)).round().to_int_clamped(0, 1000)
 }
 
@@ -72,7 +78,7 @@ pub fn Air.wet_bulb(self, pressure: Pressure) -> Temperature {
 
 // In cubic meters for each kilogram of dry air.
 pub fn Air.volume(self, pressure: Pressure) -> F64 {
-  dry_air_gas_constant * kelvins(@temperature) * (1.0 + F64(@moisture) / vapor_weight)
+  dry_air_gas_constant * kelvins(@temperature) * (1.0 + F64(@moisture) / F64(vapor_weight))
     / F64(pressure)
 }
 

@@ -60,3 +60,14 @@ test "a relative humidity reads back" (humidity: RelativeHumidity, pressure: Pre
 }
 
 expect Air { temperature: 200, moisture: 0 }.dew_point(sea_level) is none
+
+test "the table gives the formula's moisture, to the nearest milligram" (
+  pressure: Pressure,
+  humidity: RelativeHumidity,
+) {
+  for temperature in -600..=700 {
+    vapor = saturation_pressure(temperature) * F64(humidity) / 1000.0
+    expected = 621_945.0 * vapor / (F64(pressure) - vapor)
+    expect F64(moisture_at(temperature, humidity, pressure)).is_near(expected, 0.501)
+  }
+}

@@ -2,7 +2,8 @@
 import ./air { Air, joules_per_heat_unit }
 import ./operation { Operation }
 import ./plant { Design }
-import ./setting { Setting, rounded_quotient }
+import ./rounding { rounded_quotient }
+import ./setting { Setting }
 
 pub data Figures {
   // In thousandths of the airflow. As much is exhausted, and the rest is returned.

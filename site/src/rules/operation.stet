@@ -2,7 +2,8 @@
 import ./air { Air, heat_per_tenth_degree, saturation }
 import ./control { Outcome, decide }
 import ./plant { Design, Plant }
-import ./setting { Setting, rounded_quotient, runs_chilled, runs_free }
+import ./rounding { rounded_quotient }
+import ./setting { Setting, runs_chilled, runs_free }
 import ./stage { Stage }
 import ./weather { Weather }
 

@@ -4,6 +4,7 @@
 // heat. Choosing the supply air and the dampers therefore fixes everything else.
 import ./air { Air }
 import ./plant { Design }
+import ./rounding { rounded_quotient }
 
 pub type Parts = Int where 0 <= it <= 1_000_000
 
@@ -27,13 +28,6 @@ pub fn Blend.mix(self, outside: Air, returned: Air) -> Air {
 
 pub fn Blend.average(self, outside: Int, returned: Int) -> Int {
   rounded_quotient(@outside * outside + @returned * returned, @total())
-}
-
-pub fn rounded_quotient(dividend: Int, divisor: Int) -> Int {
-  require divisor > 0
-  claim -divisor < 2 * (result * divisor - dividend) <= divisor
-
-  (2 * dividend + divisor).floor_div(2 * divisor)
 }
 
 pub data Setting { blend: Blend, supply: Air }
