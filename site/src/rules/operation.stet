@@ -3,9 +3,11 @@ import ./air { Air, heat_per_tenth_degree, saturation }
 import ./control { Outcome, decide }
 import ./plant { Design, Plant }
 import ./rounding { rounded_quotient }
-import ./setting { Setting, runs_chilled, runs_free }
+import ./setting { Blend, Setting, runs_chilled, runs_free, surplus_heat, surplus_water }
 import ./stage { Stage }
 import ./weather { Weather }
+
+part operation_proofs
 
 // Unreachable weather has no treatment, since there's no steady state to show.
 pub data Operation { outside: Stage, outcome: Outcome, treatment: Treatment? }
@@ -38,6 +40,19 @@ pub fn operate(plant: Plant, weather: Weather) -> Operation {
       and (treatment.chilled is not none) == mode.uses_chiller
   }
 
+  // The stages are the air that this setting really makes.
+  claim if result.treatment is some(treatment) and result.outcome is :runs(_, setting) {
+    shows(treatment, setting, design, result.outside.air)
+  }
+
+  // Water comes only from the evaporator, and leaves only at the intake or the coil. Past the
+  // mixing box, each stage takes in what the one before let out.
+  claim every at, stage in result.stages() {
+    (stage.evaporated() == 0 or stage.place == :evaporator)
+      and (stage.condensed() == 0 or stage.place is :outside | :coil)
+      and (at < 3 or stage.arriving == result.stages()[at - 1].air.moisture)
+  }
+
   outside = weather.at_intake(plant.design.pressure)
   outcome = decide(plant, outside.air)
   :runs(_, setting) = outcome else return Operation { outside, outcome, treatment: none }
@@ -46,8 +61,10 @@ pub fn operate(plant: Plant, weather: Weather) -> Operation {
 
 fn treat(design: Design, outside: Air, setting: Setting) -> Treatment {
   proved require runs_free(design, outside, setting) or runs_chilled(design, outside, setting)
-  claim result.supply().air == setting.supply
+  claim shows(result, setting, design, outside)
 
+  proof no_stage_is_clipped(design, outside, setting)
+  proof mixture_against_supply(design, outside, setting)
   (blend, supply, pressure) = (setting.blend, setting.supply, design.pressure)
   returned = Stage(:returned, supply.moisture, design.return_air(supply), pressure)
   mixture = blend.mix(outside, design.return_air(supply))
@@ -66,4 +83,53 @@ fn treat(design: Design, outside: Air, setting: Setting) -> Treatment {
   }
 
   treatment
+}
+
+// The rest of this file says what each piece of equipment does to the air, for the claims.
+
+pub spec fn shows(treatment: Treatment, setting: Setting, design: Design, outside: Air) -> Bool {
+  Treatment { returned, mixed, wetted, chilled } = treatment
+  treatment.supply().air == setting.supply
+    and is_warmed(returned, setting.supply, design)
+    and is_mixed(mixed, setting.blend, outside, returned.air)
+    and (wetted is not none) == (surplus_water(outside, setting) < 0)
+    and (chilled is not none) == (surplus_heat(design, outside, setting) > 0)
+    and (if wetted is some(stage) { is_wetted(stage, mixed.air) } else { true })
+    and (if chilled is some(stage) { is_chilled(stage, (wetted else mixed).air) } else { true })
+}
+
+// The servers add their heat, and the water stays as it is.
+spec fn is_warmed(stage: Stage, supply: Air, design: Design) -> Bool {
+  stage.place == :returned
+    and stage.air.temperature == supply.temperature + design.rise
+    and stage.arriving == supply.moisture
+    and stage.air.moisture == supply.moisture
+}
+
+// The mixture has all the warmth and all the water of its two parts.
+spec fn is_mixed(stage: Stage, blend: Blend, outside: Air, returned: Air) -> Bool {
+  warmth = blend.outside * outside.temperature + blend.returned * returned.temperature
+  water = blend.outside * outside.moisture + blend.returned * returned.moisture
+  parts = blend.outside + blend.returned
+  stage.place == :mixed
+    and 2 * (parts * stage.air.temperature - warmth).abs() <= parts
+    and 2 * (parts * stage.air.moisture - water).abs() <= parts
+    and stage.arriving == stage.air.moisture
+}
+
+// Evaporation trades warmth for water, and keeps the heat to within a tenth of a degree's worth.
+spec fn is_wetted(stage: Stage, before: Air) -> Bool {
+  stage.place == :evaporator
+    and stage.arriving == before.moisture
+    and stage.air.moisture >= before.moisture
+    and stage.air.temperature <= before.temperature
+    and (stage.air.enthalpy() - before.enthalpy()).abs() <= heat_per_tenth_degree
+}
+
+// A coil adds neither warmth nor water.
+spec fn is_chilled(stage: Stage, before: Air) -> Bool {
+  stage.place == :coil
+    and stage.arriving == before.moisture
+    and stage.air.moisture <= before.moisture
+    and stage.air.temperature <= before.temperature
 }

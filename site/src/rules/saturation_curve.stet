@@ -54,6 +54,19 @@ pub proof fn warmer_holds_more(
   more_vapor_is_more_water(less * humidity / 1000, more * humidity / 1000, pressure)
 }
 
+pub proof fn more_humid_holds_more(
+  temperature: Temperature,
+  lower: RelativeHumidity,
+  higher: RelativeHumidity,
+  pressure: Pressure,
+) {
+  require lower <= higher
+  claim moisture_at(temperature, lower, pressure) <= moisture_at(temperature, higher, pressure)
+
+  most = saturation_curve.at(temperature)
+  more_vapor_is_more_water(most * lower / 1000, most * higher / 1000, pressure)
+}
+
 // A straight line that leaves the curve at `cold`, and passes through air of up to 95% humidity,
 // never meets the curve again. `beyond` is on or under that line, give or take its rounding.
 pub proof fn line_stays_unsaturated(

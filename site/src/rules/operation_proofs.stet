@@ -1,0 +1,107 @@
+part of operation
+
+// Why the air inside the air handler never reaches saturation, so that no stage has to be clipped.
+import ./air { Temperature, line_stays_unsaturated, more_humid_holds_more, warmer_holds_more }
+import ./setting { coil_can_dry, surplus_warmth }
+
+proof fn no_stage_is_clipped(design: Design, outside: Air, setting: Setting) {
+  spec (supply, pressure) = (setting.supply, design.pressure)
+  spec mixture = setting.blend.mix(outside, design.return_air(supply))
+
+  require runs_free(design, outside, setting) or runs_chilled(design, outside, setting)
+
+  // This covers the return air and the wetted air, which are the supply, only warmer.
+  claim every temperature: Temperature {
+    if temperature >= supply.temperature { supply.moisture <= saturation(temperature, pressure) }
+  } by {
+    warmer_holds_more(supply.temperature, temperature, 1000, pressure)
+  }
+
+  claim mixture.moisture <= saturation(mixture.temperature, pressure)
+
+  mixture_against_supply(design, outside, setting)
+  (warmer, damper) = (mixture.temperature - supply.temperature, mixture.moisture - supply.moisture)
+  if damper <= 0 {
+    warmer_holds_more(supply.temperature, mixture.temperature, 1000, pressure)
+  } else {
+    // The coil can dry the mixture, so that's under the line from the coil through the supply.
+    coil = design.coil_surface()
+    rounding_keeps_slope(
+      surplus_water(outside, setting),
+      surplus_warmth(design, outside, setting),
+      setting.blend.total(),
+      damper,
+      warmer,
+      supply.moisture - coil.moisture,
+      supply.temperature - coil.temperature,
+    )
+    more_humid_holds_more(supply.temperature, design.limits.highest_humidity, 950, pressure)
+    line_stays_unsaturated(coil.temperature, supply, mixture, pressure)
+  }
+}
+
+// Says whether `quotient` is `dividend / divisor`, with a half rounded up.
+spec fn rounds_to(dividend: Int, divisor: Int, quotient: Int) -> Bool {
+  -divisor < 2 * (quotient * divisor - dividend) <= divisor
+}
+
+// How far the mixture is from the supply, and how much of that is left for the coil.
+proof fn mixture_against_supply(design: Design, outside: Air, setting: Setting) {
+  spec (supply, parts) = (setting.supply, setting.blend.total())
+  spec mixture = setting.blend.mix(outside, design.return_air(supply))
+  spec (warmer, damper) =
+    (mixture.temperature - supply.temperature, mixture.moisture - supply.moisture)
+  spec (water, heat) = (surplus_water(outside, setting), surplus_heat(design, outside, setting))
+  spec left_to_cool =
+    rounded_quotient(setting.chilling(design, outside), heat_per_tenth_degree * parts)
+
+  require runs_free(design, outside, setting) or runs_chilled(design, outside, setting)
+
+  claim rounds_to(surplus_warmth(design, outside, setting), parts, warmer)
+  claim rounds_to(water, parts, damper)
+  claim warmer >= 0 and left_to_cool >= 0
+  claim (water > 0 or damper <= 0) and (water < 0 or damper >= 0)
+  claim heat > 0 or (left_to_cool == 0 and (water < 0 or warmer == 0))
+  claim water > 0 or left_to_cool <= warmer
+  claim (heat_per_tenth_degree * (warmer - left_to_cool) + damper).abs() <= heat_per_tenth_degree
+
+  warmth = surplus_warmth(design, outside, setting)
+  prove heat == heat_per_tenth_degree * warmth + water
+  prove warmth >= 0
+  prove rounds_to(heat, heat_per_tenth_degree * parts, left_to_cool)
+  prove rounds_to(warmth, parts, warmer)
+  prove rounds_to(water, parts, damper)
+  roundings_agree(warmth, water, parts, warmer, damper, left_to_cool)
+}
+
+proof fn roundings_agree(warmth: Int, water: Int, parts: Int, warmer: Int, damper: Int, left: Int) {
+  spec heat = heat_per_tenth_degree * warmth + water
+
+  require parts > 0 and warmth >= 0 and heat >= 0
+  require rounds_to(warmth, parts, warmer) and rounds_to(water, parts, damper)
+  require rounds_to(heat, heat_per_tenth_degree * parts, left)
+
+  claim warmer >= 0 and left >= 0
+  claim (water > 0 or damper <= 0) and (water < 0 or damper >= 0)
+  claim heat > 0 or (left == 0 and (water < 0 or warmer == 0))
+  claim water > 0 or left <= warmer
+  claim (heat_per_tenth_degree * (warmer - left) + damper).abs() <= heat_per_tenth_degree
+}
+
+proof fn rounding_keeps_slope(
+  water: Int,
+  warmth: Int,
+  parts: Int,
+  damper: Int,
+  warmer: Int,
+  pull: Int,
+  drop: Int,
+) {
+  require parts > 0 and pull > 0 and drop > 0 and water * drop <= warmth * pull
+  require rounds_to(water, parts, damper) and rounds_to(warmth, parts, warmer)
+  claim (2 * damper - 1) * drop <= (2 * warmer + 1) * pull
+
+  mul_monotonic((2 * damper - 1) * parts, 2 * water, drop)
+  mul_monotonic(2 * warmth, (2 * warmer + 1) * parts, pull)
+  scaling_keeps_order((2 * damper - 1) * drop, (2 * warmer + 1) * pull, parts)
+}
