@@ -1,9 +1,12 @@
 // The flows and loads of the whole plant, at its real size.
-import ./air { Air, joules_per_heat_unit }
-import ./operation { Operation }
-import ./plant { Design }
+import ./air { Air, joules_per_heat_unit, max_moisture }
+import ./operation { Operation, Treatment, operate }
+import ./plant { Design, Plant }
 import ./rounding { rounded_quotient }
-import ./setting { Setting }
+import ./setting { Blend, Setting }
+import ./weather { Weather }
+
+part figures_proofs
 
 pub data Figures {
   // In thousandths of the airflow. As much is exhausted, and the rest is returned.
@@ -40,6 +43,10 @@ fn mass_flow(design: Design) -> F64 {
 
 // `milligrams` is for all of the blend's parts.
 fn liters_an_hour(milligrams: Int, setting: Setting, design: Design) -> F64 {
+  require 0 <= milligrams <= max_moisture * setting.blend.total()
+  claim is_exactly(result, milligrams, setting.blend, design)
+  claim (result == 0.0) == (milligrams == 0)
+
   F64(milligrams) / F64(setting.blend.total()) * mass_flow(design) * 3600.0 / 1e6
 }
 
@@ -51,4 +58,63 @@ pub fn evaporator_effectiveness(operation: Operation) -> Int? {
   depression = before.air.temperature - before.air.wet_bulb(before.pressure)
   if depression <= 0 { return none }
   rounded_quotient(100 * (before.air.temperature - after.air.temperature), depression)
+}
+
+// The figures can be worked out from the stages that are shown, to within how those are rounded.
+pub proof fn figures_match_stages(plant: Plant, weather: Weather) {
+  spec (design, operation) = (plant.design, operate(plant, weather))
+  spec found = figures_for(operation, design)
+  claim (found is none) == (operation.treatment is none)
+  claim if found is some(figures) and operation.treatment is some(treatment) {
+    is_flow_of(figures.evaporated, treatment.wetted?.evaporated() else 0, design)
+      and is_flow_of(figures.condensed, treatment.chilled?.condensed() else 0, design)
+      and is_load_of(figures.chiller_load, treatment, design)
+  }
+
+  // Equipment that has no stage is shown as doing nothing, and the chiller is never overloaded.
+  claim if found is some(figures) and operation.treatment is some(treatment) {
+    (figures.evaporated == 0.0) == (treatment.wetted is none)
+      and (figures.chiller_load == 0) == (treatment.chilled is none)
+      and 0 <= figures.chiller_load <= design.chiller_capacity
+  }
+
+  // The damper is shown to the nearest thousandth, and fog drains from just the air that it lets
+  // in.
+  claim if found is some(figures) and operation.outcome is :runs(_, Setting { blend, .. }) {
+    2 * (figures.outside_share * blend.total() - 1000 * blend.outside).abs() <= blend.total()
+      and is_exactly(figures.fog, blend.outside * operation.outside.condensed(), blend, design)
+  }
+
+  if operation.outcome is :runs(_, setting) and operation.treatment is some(treatment) {
+    flows_match(treatment, setting, design, operation.outside.air)
+    load_matches(treatment, setting, design, operation.outside.air)
+  }
+}
+
+// Turns liters an hour back into milligrams for each kilogram of air. A kilogram carries away
+// 102.5 J for each tenth of a degree of rise.
+spec fn per_kilogram(liters: F64, design: Design) -> F64 {
+  liters * F64(1025 * design.rise) / F64(36 * design.heat)
+}
+
+spec fn is_flow_of(liters: F64, milligrams: Int, design: Design) -> Bool {
+  (per_kilogram(liters, design) - F64(milligrams)).abs() <= 0.501
+}
+
+// Here `milligrams` is for all of the blend's parts.
+spec fn is_exactly(liters: F64, milligrams: Int, blend: Blend, design: Design) -> Bool {
+  (per_kilogram(liters, design) - F64(milligrams) / F64(blend.total())).abs() <= 1e-6
+}
+
+spec fn is_load_of(kilowatts: Int, treatment: Treatment, design: Design) -> Bool {
+  chilled = treatment.chilled else return kilowatts == 0
+  before = treatment.wetted else treatment.mixed
+  is_load_for(kilowatts, before.air.enthalpy() - chilled.air.enthalpy(), design)
+}
+
+// The load is to the servers' heat as the coil's drop in enthalpy is to their rise in it. That drop
+// may be out by a twentieth of a degree and half a milligram, and the load is rounded up.
+spec fn is_load_for(kilowatts: Int, drop: Int, design: Design) -> Bool {
+  design.heat * (drop - 21) <= kilowatts * design.heat_gain()
+    and (kilowatts - 1) * design.heat_gain() < design.heat * (drop + 21)
 }

@@ -94,7 +94,11 @@ pub spec fn shows(treatment: Treatment, setting: Setting, design: Design, outsid
     and is_mixed(mixed, setting.blend, outside, returned.air)
     and (wetted is not none) == (surplus_water(outside, setting) < 0)
     and (chilled is not none) == (surplus_heat(design, outside, setting) > 0)
-    and (if wetted is some(stage) { is_wetted(stage, mixed.air) } else { true })
+    and (if wetted is some(stage) {
+      is_wetted(stage, mixed.air, setting, design, outside)
+    } else {
+      true
+    })
     and (if chilled is some(stage) { is_chilled(stage, (wetted else mixed).air) } else { true })
 }
 
@@ -117,13 +121,23 @@ spec fn is_mixed(stage: Stage, blend: Blend, outside: Air, returned: Air) -> Boo
     and stage.arriving == stage.air.moisture
 }
 
-// Evaporation trades warmth for water, and keeps the heat to within a tenth of a degree's worth.
-spec fn is_wetted(stage: Stage, before: Air) -> Bool {
+// Evaporation trades warmth for water until the air has the supply's moisture. It keeps the heat of
+// the mixture, so only its temperature is rounded.
+spec fn is_wetted(
+  stage: Stage,
+  before: Air,
+  setting: Setting,
+  design: Design,
+  outside: Air,
+) -> Bool {
+  parts = setting.blend.total()
+  heat = parts * (stage.air.enthalpy() - setting.supply.enthalpy())
   stage.place == :evaporator
     and stage.arriving == before.moisture
-    and stage.air.moisture >= before.moisture
+    and before.moisture <= stage.air.moisture
+    and stage.air.moisture == setting.supply.moisture
     and stage.air.temperature <= before.temperature
-    and (stage.air.enthalpy() - before.enthalpy()).abs() <= heat_per_tenth_degree
+    and 2 * (heat - surplus_heat(design, outside, setting)).abs() <= parts * heat_per_tenth_degree
 }
 
 // A coil adds neither warmth nor water.

@@ -63,7 +63,7 @@ proof fn mixture_against_supply(design: Design, outside: Air, setting: Setting) 
   claim (water > 0 or damper <= 0) and (water < 0 or damper >= 0)
   claim heat > 0 or (left_to_cool == 0 and (water < 0 or warmer == 0))
   claim water > 0 or left_to_cool <= warmer
-  claim (heat_per_tenth_degree * (warmer - left_to_cool) + damper).abs() <= heat_per_tenth_degree
+  claim rounds_to(heat, heat_per_tenth_degree * parts, left_to_cool)
 
   warmth = surplus_warmth(design, outside, setting)
   prove heat == heat_per_tenth_degree * warmth + water
@@ -85,7 +85,6 @@ proof fn roundings_agree(warmth: Int, water: Int, parts: Int, warmer: Int, dampe
   claim (water > 0 or damper <= 0) and (water < 0 or damper >= 0)
   claim heat > 0 or (left == 0 and (water < 0 or warmer == 0))
   claim water > 0 or left <= warmer
-  claim (heat_per_tenth_degree * (warmer - left) + damper).abs() <= heat_per_tenth_degree
 }
 
 proof fn rounding_keeps_slope(

@@ -46,6 +46,8 @@ pub fn Setting.wetting(self, outside: Air) -> Int {
 
 // In kilowatts, rounded up, so that a chiller that's running never shows a load of nothing.
 pub fn Setting.chiller_load(self, design: Design, outside: Air) -> Int {
+  spec gain = @blend.total() * design.heat_gain()
+  claim (result - 1) * gain < design.heat * surplus_heat(design, outside, self) <= result * gain
   claim (result <= design.chiller_capacity) == fits_chiller(design, outside, self)
 
   (design.heat * @chilling(design, outside)).ceil_div(@blend.total() * design.heat_gain())
