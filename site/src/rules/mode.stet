@@ -56,7 +56,11 @@ table free_mode(mixes: Bool, evaporates: Bool) -> Mode {
 }
 
 // Weather is sorted into zones. There's one for each mode, and then none for the unreachable.
-pub fn all_zones() -> List<Mode?> { Mode.all.map(mode => some(mode)) + [none] }
+pub fn all_zones() -> List<Mode?> {
+  claim every zone: Mode? { result.count(listed => listed == zone) == 1 }
+
+  Mode.all.map(mode => some(mode)) + [none]
+}
 
 // The style sheet colors things by this name.
 pub fn zone_name(mode: Mode?) -> Text { mode?.name else "unreachable" }

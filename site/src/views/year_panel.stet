@@ -7,7 +7,7 @@ import ../rules/mode { Mode, all_zones, zone_label, zone_name }
 import ../rules/units { format_amount }
 import ../state
 import ../year/climates { Climate }
-import ../year/survey { Tally, share_of, tally }
+import ../year/survey { Tally, share_of, summarize, tally }
 import ../year/year
 import ./calendar { Calendar }
 
@@ -50,10 +50,9 @@ view ClimatePicker() {
 }
 
 view Totals() {
-  live whole = tally(year.results, _ => true)
-  live free = tally(year.results, mode => mode?.uses_chiller == false)
-  live chilled = tally(year.results, mode => mode?.uses_chiller == true)
-  live unreachable = tally(year.results, mode => mode is none)
+  live summary = summarize(year.results)
+  live (whole, free, chilled, unreachable) =
+    (@summary.whole, @summary.free, @summary.chilled, @summary.unreachable)
   live server_energy = F64(state.design.heat * (@free.hours + @chilled.hours))
 
   <dl class="totals">
@@ -70,9 +69,7 @@ view Totals() {
     <div>
       <dt>"Heat chilled"</dt>
       <dd>{megawatt_hours(@whole)}</dd>
-      <dd>
-        "Peak {state.unit(:power).reading(year.results.map(hour => hour.chilling).max() else 0)}"
-      </dd>
+      <dd>"Peak {state.unit(:power).reading(@whole.peak)}"</dd>
     </div>
   </dl>
   if @unreachable.hours > 0 {

@@ -9,16 +9,30 @@ import ../rules/weather { Weather }
 // as using none of either.
 pub data HourResult { mode: Mode?, water: F64, chilling: Int }
 
-pub data Tally { hours: Int, water: F64, chilling: Int }
+// `peak` is the most chilling in any one hour.
+pub data Tally { hours: Int, water: F64, chilling: Int, peak: Int }
 
 pub fn survey(plant: Plant, hours: [Weather]) -> List<HourResult> {
   claim result.size == hours.size
   claim every at in 0..hours.size { result[at].mode == operate(plant, hours[at]).outcome.mode() }
 
+  // Each hour uses what the page would show for its weather.
+  claim every at in 0..hours.size { uses_figures(result[at], plant, hours[at]) }
+
   hours.map(weather => run_hour(plant, weather))
 }
 
+spec fn uses_figures(hour: HourResult, plant: Plant, weather: Weather) -> Bool {
+  match figures_for(operate(plant, weather), plant.design) {
+    some(figures) =>
+      identical(hour.water, figures.evaporated) and hour.chilling == figures.chiller_load
+    none => hour.water == 0.0 and hour.chilling == 0
+  }
+}
+
 fn run_hour(plant: Plant, weather: Weather) -> HourResult {
+  claim uses_figures(result, plant, weather)
+
   operation = operate(plant, weather)
   figures = figures_for(operation, plant.design)
   HourResult {
@@ -29,17 +43,45 @@ fn run_hour(plant: Plant, weather: Weather) -> HourResult {
 }
 
 pub fn tally(results: [HourResult], includes: fn(Mode?) -> Bool) -> Tally {
+  spec included = results.filter(hour => includes(hour.mode))
   claim result.hours == results.count(hour => includes(hour.mode))
+  claim result.chilling == included.sum(hour => hour.chilling)
+  claim identical(result.water, included.sum(hour => hour.water))
+  claim every hour in included { hour.chilling <= result.peak }
+  claim result.peak == 0 or any hour in included { hour.chilling == result.peak }
 
-  var total = Tally { hours: 0, water: 0.0, chilling: 0 }
+  var total = Tally { hours: 0, water: 0.0, chilling: 0, peak: 0 }
   for hour in results {
     if not includes(hour.mode) { continue }
     total.hours += 1
     total.water += hour.water
     total.chilling += hour.chilling
+    total.peak = max(total.peak, hour.chilling)
   }
 
   total
+}
+
+// The year as a whole, and split three ways.
+pub data Summary { whole: Tally, free: Tally, chilled: Tally, unreachable: Tally }
+
+pub fn summarize(results: [HourResult]) -> Summary {
+  // Every hour is in the whole, and in just one of the three parts.
+  claim result.whole.hours == results.size
+  claim result.free.hours + result.chilled.hours + result.unreachable.hours == results.size
+  claim result.free.hours
+    == results.count(hour => hour.mode is some(mode) and not mode.uses_chiller)
+  claim result.unreachable.hours == results.count(hour => hour.mode is none)
+  claim result.whole.chilling == results.sum(hour => hour.chilling)
+  claim identical(result.whole.water, results.sum(hour => hour.water))
+  claim every hour in results { hour.chilling <= result.whole.peak }
+
+  Summary {
+    whole: tally(results, _ => true),
+    free: tally(results, mode => mode?.uses_chiller == false),
+    chilled: tally(results, mode => mode?.uses_chiller == true),
+    unreachable: tally(results, mode => mode is none),
+  }
 }
 
 // In tenths of a percent. It's only all or nothing if that's exactly true, since a single hour that
