@@ -5,7 +5,7 @@ import ./free_cooling
 import ./mode { Mode, describes, mode_of }
 import ./plant { Design, Plant }
 import ./setting {
-  Blend, Setting, fits_chiller, has_free_cooling, runs_chilled, runs_free, surplus_heat,
+  Blend, Setting, fits_chiller, has_free_cooling, runs_chilled, runs_dry, runs_free, surplus_heat,
 }
 
 pub type Outcome = runs(Mode, Setting) | unreachable(Obstacle)
@@ -38,6 +38,14 @@ pub fn decide(plant: Plant, outside: Air) -> Outcome {
 
   // The chiller is off just when mixing and evaporation can meet the limits.
   claim (result is :runs(mode, _) and not mode.uses_chiller) == has_free_cooling(design, outside)
+
+  // No water is used where mixing alone would do, and then the supply is the coolest that would.
+  claim every other: Setting {
+    if runs_dry(design, outside, other) {
+      result is :runs(:outside_air | :mixing, setting)
+        and setting.supply.temperature <= other.supply.temperature
+    }
+  }
 
   // When the chiller runs, no other setting would give it less to do.
   claim if result is :runs(mode, setting) and mode.uses_chiller {

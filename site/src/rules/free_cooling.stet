@@ -2,18 +2,31 @@
 import ./air { Air, heat_per_tenth_degree }
 import ./limits { Band }
 import ./plant { Design, Plant }
-import ./setting { Blend, Setting, has_free_cooling, runs_free }
+import ./setting { Blend, Setting, has_free_cooling, runs_dry, runs_free }
 
 // Takes the coolest supply that needs no water. Failing that, a warmer supply saves water, by
 // needing less cooling or less outside air, until the limits begin to ask for more moisture.
 pub fn find(plant: Plant, outside: Air) -> Setting? {
   claim if result is some(found) { runs_free(plant.design, outside, found) }
   claim if result is none { not has_free_cooling(plant.design, outside) }
+  claim every other: Setting {
+    if runs_dry(plant.design, outside, other) {
+      result is some(found)
+        and found.wetting(outside) == 0
+        and found.supply.temperature <= other.supply.temperature
+    }
+  }
 
   var best: Setting? = none
   for at, band in plant.bands {
     invariant if best is none {
       every tried in plant.bands[..at] { find_in(tried, plant.design, outside) is none }
+    }
+
+    invariant every other: Setting {
+      every tried in plant.bands[..at] {
+        not (tried.holds(other.supply) and runs_dry(plant.design, outside, other))
+      }
     }
 
     setting = find_in(band, plant.design, outside) else continue
@@ -31,6 +44,14 @@ fn find_in(band: Band, design: Design, outside: Air) -> Setting? {
   claim if result is none {
     every other: Setting {
       not (band.holds(other.supply) and runs_free(design, outside, other))
+    }
+  }
+
+  claim if result is some(found) {
+    found.supply.temperature == band.temperature and every other: Setting {
+      if band.holds(other.supply) and runs_dry(design, outside, other) {
+        found.wetting(outside) == 0
+      }
     }
   }
 

@@ -54,9 +54,16 @@ pub fn Band.holds(self, supply: Air) -> Bool {
   supply.temperature == @temperature and @driest <= supply.moisture <= @dampest
 }
 
+pub spec fn are_in_order(bands: [Band]) -> Bool {
+  every later in 0..bands.size {
+    every earlier in 0..later { bands[earlier].temperature < bands[later].temperature }
+  }
+}
+
 // Slices the limits into bands, from the coolest to the warmest. There are none if the limits on
 // dew point and on humidity contradict each other.
 pub fn Limits.bands(self, pressure: Pressure) -> List<Band> {
+  claim are_in_order(result)
   claim every band in result { band.driest <= band.dampest }
   claim every supply: Air {
     @allow(supply, pressure) == any band in result { band.holds(supply) }

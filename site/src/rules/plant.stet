@@ -1,6 +1,6 @@
 // The server room and the equipment that cools it.
 import ./air { Air, Pressure, Temperature, heat_per_tenth_degree, saturated, sea_level }
-import ./limits { Band, Guideline, Limits }
+import ./limits { Band, Guideline, Limits, are_in_order }
 
 pub type ServerHeat = Int where 1 <= it <= 500_000
 pub type ChillerCapacity = Int where 0 <= it <= 1_000_000
@@ -43,6 +43,7 @@ pub type Plant {
   pub readonly coil_surface: Air,
 }
   claim @coil_surface == @design.coil_surface()
+  claim are_in_order(@bands)
   claim every band in @bands { band.driest <= band.dampest }
   claim every supply: Air {
     @design.limits.allow(supply, @design.pressure) == any band in @bands { band.holds(supply) }

@@ -96,6 +96,11 @@ pub spec fn runs_free(design: Design, outside: Air, setting: Setting) -> Bool {
     and surplus_water(outside, setting) <= 0
 }
 
+// Mixing meets the limits with no water and no chiller. That includes taking outside air as it is.
+pub spec fn runs_dry(design: Design, outside: Air, setting: Setting) -> Bool {
+  runs_free(design, outside, setting) and surplus_water(outside, setting) == 0
+}
+
 pub spec fn has_free_cooling(design: Design, outside: Air) -> Bool {
   any setting: Setting { runs_free(design, outside, setting) }
 }
