@@ -1,4 +1,4 @@
-import test_tabs { css, open_tab, role }
+import test_tabs { BrowserTab, css, open_tab, role }
 import ./helpers { enter, figures, set_weather, verdict }
 
 with test_tabs
@@ -109,6 +109,37 @@ test "limits that contradict each other are explained" {
   tab = open_tab("/")
   enter(tab, "Highest humidity", "10")
   expect tab.has_text(css(".answer"), "No air meets all of these limits at once.")
+}
+
+fn explanation(tab: BrowserTab) -> Text { tab.texts(css(".answer p")).join("") }
+
+test "weather that's too cold says so, and less outside air mends it" {
+  tab = open_tab("/")
+  set_weather(tab, "-20", "0.5")
+  enter(tab, "Least outside air", "40")
+  expect explanation(tab).starts_with("Even the least outside air cools the room too much.")
+  enter(tab, "Least outside air", "10")
+  expect verdict(tab) == "Chillers off: Mixing and evaporation."
+}
+
+test "weather that's too dry says so, and the evaporator mends it" {
+  tab = open_tab("/")
+  set_weather(tab, "20", "2")
+  tab.click("Evaporator")
+  expect explanation(tab) == "The air is too dry for the limits, and the evaporator is off."
+  tab.click("Evaporator")
+  expect verdict(tab) == "Chillers off: Mixing and evaporation."
+}
+
+test "humid air is blamed only while keeping it out would help" {
+  tab = open_tab("/")
+  set_weather(tab, "25", "15")
+  enter(tab, "Coldest coil", "20")
+  expect explanation(tab).starts_with("The coil can't dry this much humid air.")
+  enter(tab, "Least outside air", "0")
+  expect verdict(tab) == "Chillers on: Recirculate and chill."
+  enter(tab, "Highest temperature", "19")
+  expect explanation(tab) == "The coil isn't cold enough to bring the air within the limits."
 }
 
 test "the page fits each screen, and the chart stays put whatever the verdict says" {

@@ -2,13 +2,8 @@ part of chilling
 
 // Why trying one setting in each band is enough to find the best of them all.
 import ./air { heat_per_tenth_degree }
+import ./plant { is_band_of }
 import ./setting { coil_can_dry, runs_free, surplus_warmth, surplus_water }
-
-spec fn is_band_of(band: Band, plant: Plant) -> Bool {
-  band.driest <= band.dampest and every supply: Air {
-    if band.holds(supply) { plant.design.limits.allow(supply, plant.design.pressure) }
-  }
-}
 
 spec fn has_right_moisture(plant: Plant, outside: Air, setting: Setting) -> Bool {
   water = surplus_water(outside, setting)

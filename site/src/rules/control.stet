@@ -3,20 +3,13 @@ import ./air { Air }
 import ./chilling
 import ./free_cooling
 import ./mode { Mode, describes, mode_of }
+import ./obstacle { Obstacle, explains }
 import ./plant { Design, Plant }
 import ./setting {
-  Blend, Setting, fits_chiller, has_free_cooling, runs_chilled, runs_dry, runs_free, surplus_heat,
+  Setting, fits_chiller, has_free_cooling, runs_chilled, runs_dry, runs_free, surplus_heat,
 }
 
 pub type Outcome = runs(Mode, Setting) | unreachable(Obstacle)
-
-pub type Obstacle =
-  | limits_conflict
-  | too_cold
-  | too_dry
-  | too_humid
-  | coil_too_warm
-  | chiller_too_small(kilowatts_needed: Int)
 
 // This is none for weather that's unreachable.
 pub fn Outcome.mode(self) -> Mode? {
@@ -61,29 +54,16 @@ pub fn decide(plant: Plant, outside: Air) -> Outcome {
     }
   }
 
+  // The reason that's given is true.
+  claim if result is :unreachable(reason) { explains(reason, design, outside) }
+
   if free_cooling.find(plant, outside) is some(setting) {
     return :runs(mode_of(setting, plant.design, outside), setting)
   }
 
-  setting = chilling.find(plant, outside) else return :unreachable(obstacle(plant, outside))
+  setting = chilling.find(plant, outside) else return :unreachable(obstacle.find(plant, outside))
   load = setting.chiller_load(plant.design, outside)
   if load > plant.design.chiller_capacity { return :unreachable(:chiller_too_small(load)) }
 
   :runs(mode_of(setting, plant.design, outside), setting)
-}
-
-// Says why no chiller, however large, could meet the limits.
-fn obstacle(plant: Plant, outside: Air) -> Obstacle {
-  design = plant.design
-  if plant.bands.is_empty() { return :limits_conflict }
-  if plant.bands.all(band => outside.moisture > band.dampest) { return :too_humid }
-
-  // This is the supply that's easiest to warm the air to, of those that need no drying.
-  band = plant.bands.first_where(band => {
-    outside.moisture <= band.dampest and (design.has_evaporator or outside.moisture >= band.driest)
-  }) else return :too_dry
-
-  supply = Air { temperature: band.temperature, moisture: max(outside.moisture, band.driest) }
-  nearly_shut = Setting { blend: Blend.per_thousand(design.least_outside_air), supply }
-  if nearly_shut.chilling(design, outside) < 0 { :too_cold } else { :coil_too_warm }
 }

@@ -34,6 +34,28 @@ test "each obstacle is named" {
     == :unreachable(:coil_too_warm)
 }
 
+test "a coil that's warmer than any supply is named, where less outside air wouldn't help" {
+  cool_room = Limits { ..Guideline.recommended_2008.limits(), highest_temperature: 190 }
+  design = Design { limits: cool_room, coldest_coil: 200, has_evaporator: false }
+  sealed_room = Design { ..design, least_outside_air: 0 }
+  expect decide_for(300, 15_000, design) == :unreachable(:coil_too_warm)
+  expect decide_for(300, 15_000, sealed_room) == :unreachable(:coil_too_warm)
+  expect decide_for(300, 2000, sealed_room) == :unreachable(:coil_too_warm)
+  expect decide_for(300, 2000, design) == :unreachable(:too_dry)
+}
+
+test "air that's damper than some of the limits isn't called too dry" {
+  // At exactly 45%, the supply may have 5.8 to 10 g/kg, but no tenth of a degree has just 7.4.
+  limits = Limits {
+    ..Guideline.recommended_2008.limits(),
+    lowest_humidity: 450,
+    highest_humidity: 450,
+  }
+
+  expect decide_for(220, 7400, Design { limits, coldest_coil: 160, has_evaporator: false })
+    == :unreachable(:too_humid)
+}
+
 test "a room that can be sealed needs no water, even in dry weather" {
   sealed_room = Design { has_evaporator: false, least_outside_air: 0 }
   expect decide_for(200, 2000, sealed_room).mode() == some(:recirculation)

@@ -54,3 +54,10 @@ pub fn Plant.new(design: Design) -> Plant {
 
   Plant { design, bands: design.limits.bands(design.pressure), coil_surface: design.coil_surface() }
 }
+
+// The limits allow all the air in this band, and there is some.
+pub spec fn is_band_of(band: Band, plant: Plant) -> Bool {
+  band.driest <= band.dampest and every supply: Air {
+    if band.holds(supply) { plant.design.limits.allow(supply, plant.design.pressure) }
+  }
+}

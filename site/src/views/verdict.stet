@@ -1,5 +1,5 @@
 // The answer, in words and figures.
-import ../rules/control { Obstacle }
+import ../rules/obstacle { Obstacle }
 import ../rules/figures { Figures }
 import ../rules/mode { Mode, zone_name }
 import ../rules/units { format_amount }
