@@ -114,7 +114,7 @@ spec fn is_load_of(kilowatts: Int, treatment: Treatment, design: Design) -> Bool
 
 // The load is to the servers' heat as the coil's drop in enthalpy is to their rise in it. That drop
 // may be out by a twentieth of a degree and half a milligram, and the load is rounded up.
-spec fn is_load_for(kilowatts: Int, drop: Int, design: Design) -> Bool {
+pub spec fn is_load_for(kilowatts: Int, drop: Int, design: Design) -> Bool {
   design.heat * (drop - 21) <= kilowatts * design.heat_gain()
     and (kilowatts - 1) * design.heat_gain() < design.heat * (drop + 21)
 }

@@ -43,7 +43,7 @@ proof fn load_matches(treatment: Treatment, setting: Setting, design: Design, ou
   load_is_near(setting, drop, design, outside)
 }
 
-proof fn load_is_near(setting: Setting, drop: Int, design: Design, outside: Air) {
+pub proof fn load_is_near(setting: Setting, drop: Int, design: Design, outside: Air) {
   spec (load, parts) = (setting.chiller_load(design, outside), setting.blend.total())
   spec chilling = surplus_heat(design, outside, setting)
 

@@ -20,6 +20,10 @@ pub view Assumptions() {
         "It pulls the air toward saturation at its own temperature, and there's no heater. "
         "Its load is the heat that it removes, and not the electricity that it uses."
       </Assumption>
+      <Assumption name="Enthalpy is linear">
+        "With the usual inputs, the chiller's load may be up to 3% of the servers' heat below what ASHRAE's "
+        "formula gives for the same stages, or about 10% above it in very hot, dry weather."
+      </Assumption>
     </dl>
   </section>
 }
