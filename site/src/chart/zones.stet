@@ -1,14 +1,11 @@
 // Divides the chart into zones, by the mode that each weather needs.
-import ../rules/air { Air, Moisture, Temperature, saturation }
-import ../rules/control { decide }
+import ../rules/air { Air, Moisture, Pressure, Temperature, saturation }
 import ../rules/mode { Mode, all_zones }
 import ../rules/plant { Plant }
+import ../rules/sweep { modes_along }
 import ./frame { Frame }
 
 const row_count = 350
-
-// A row is tried at this spacing, and searched between any two tries that differ.
-const probe_spacing = 20
 
 // A stretch of one row that has one mode, or none if it's unreachable. It includes both its ends.
 pub data Run { mode: Mode?, moisture: Moisture, from: Temperature, to: Temperature }
@@ -35,52 +32,28 @@ pub fn map_zones(plant: Plant, frame: Frame) -> List<Zone> {
 
 fn scan_row(plant: Plant, frame: Frame, moisture: Moisture) -> List<Run> {
   var runs = List<Run>()
-  if saturation(frame.hottest, plant.design.pressure) < moisture { return runs }
-
-  var from = 1 + last_where(
-    frame.coldest - 1,
-    frame.hottest,
-    temperature => saturation(temperature, plant.design.pressure) < moisture,
-  )
-  while from <= frame.hottest {
-    run = run_from(plant, Air { temperature: from, moisture }, frame.hottest)
-    runs.push(run)
-    from = run.to + 1
+  from = coolest_to_hold(moisture, frame, plant.design.pressure) else return runs
+  modes = modes_along(plant, moisture, from, frame.hottest)
+  var start = 0
+  for at, mode in modes {
+    if at + 1 < modes.size and modes[at + 1] == mode { continue }
+    runs.push(Run { mode, moisture, from: from + start, to: from + at })
+    start = at + 1
   }
 
   runs
 }
 
-fn run_from(plant: Plant, start: Air, hottest: Temperature) -> Run {
-  mode = decide(plant, start).mode()
-  var to = start.temperature
-  while to < hottest {
-    probe = min(to + probe_spacing, hottest)
-    if decide(plant, Air { ..start, temperature: probe }).mode() != mode {
-      to = last_where(
-        to,
-        probe,
-        temperature => decide(plant, Air { ..start, temperature }).mode() == mode,
-      )
-      break
-    }
-
-    to = probe
+// Where a row comes out from above the saturation curve. This is none if it never does.
+fn coolest_to_hold(moisture: Moisture, frame: Frame, pressure: Pressure) -> Temperature? {
+  if saturation(frame.hottest, pressure) < moisture { return none }
+  var low: Temperature = frame.coldest, high: Temperature = frame.hottest
+  while low < high {
+    middle = low + (high - low) / 2
+    if saturation(middle, pressure) < moisture { low = middle + 1 } else { high = middle }
   }
 
-  Run { mode, moisture: start.moisture, from: start.temperature, to }
-}
-
-// A binary search for where `holds` turns false. It's taken to be true at `low` and false at
-// `high`.
-fn last_where(low: Int, high: Int, holds: fn(Int) -> Bool) -> Int {
-  var last = low, past = high
-  while past - last > 1 {
-    middle = last + (past - last) / 2
-    if holds(middle) { last = middle } else { past = middle }
-  }
-
-  last
+  low
 }
 
 // The middle of the run that has half of the zone's area below it.

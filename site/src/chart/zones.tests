@@ -1,3 +1,4 @@
+import ../rules/control { decide }
 import ../rules/limits { Guideline }
 import ../rules/plant { Design }
 
@@ -21,6 +22,40 @@ test "a row gives every weather in it just the mode that it would be given alone
       }
     }
   }
+}
+
+// When rows were sampled every 2 °C, these weathers were painted as unreachable.
+test "a zone that's only a few tenths of a degree wide is on the chart" {
+  (design, temperature, moisture) = each(
+    (
+      Design {
+        limits: Guideline.recommended_2015.limits(),
+        pressure: 101_061,
+        rise: 183,
+        least_outside_air: 355,
+        chiller_capacity: 1402,
+        coldest_coil: 69,
+      },
+      334,
+      22_520,
+    ),
+    (
+      Design {
+        limits: Guideline.a1.limits(),
+        pressure: 84_466,
+        rise: 41,
+        least_outside_air: 227,
+        chiller_capacity: 1436,
+        coldest_coil: 154,
+      },
+      223,
+      18_840,
+    ),
+  )
+
+  runs = scan_row(Plant(design), Frame {}, moisture)
+  expect runs.map(run => run.mode) == [none, some(Mode.recirculation), none]
+  expect runs[1].from <= temperature <= runs[1].to < runs[1].from + 20
 }
 
 test "the usual design has every zone, and each zone's example is in it" {

@@ -1,5 +1,5 @@
 // Looks for the way to meet the limits that puts the least load on the chiller.
-import ./air { Air }
+import ./air { Air, Moisture }
 import ./limits { Band }
 import ./plant { Plant }
 import ./setting { Blend, Setting, has_free_cooling, runs_chilled, surplus_heat }
@@ -47,7 +47,7 @@ fn find_in(band: Band, plant: Plant, outside: Air) -> Setting? {
   design = plant.design
   if band.temperature <= design.coldest_coil { return none }
 
-  supply = best_supply(band, plant, outside)
+  supply = best_supply(band, plant, outside.moisture)
   widest = widest_opening(plant, outside, supply)
   if widest < design.least_outside_air { return none }
 
@@ -61,14 +61,14 @@ fn find_in(band: Band, plant: Plant, outside: Air) -> Setting? {
 
 // Water that evaporates takes heat off the chiller, and water that condenses adds to it. So the
 // more moisture the supply keeps, the better.
-fn best_supply(band: Band, plant: Plant, outside: Air) -> Air {
-  unwetted = max(band.driest, min(outside.moisture, band.dampest))
+pub fn best_supply(band: Band, plant: Plant, outdoor_moisture: Moisture) -> Air {
+  unwetted = max(band.driest, min(outdoor_moisture, band.dampest))
   moisture = if plant.design.has_evaporator { band.dampest } else { unwetted }
   Air { temperature: band.temperature, moisture }
 }
 
 // The most outside air, in thousandths, whose moisture can be brought to the supply's.
-fn widest_opening(plant: Plant, outside: Air, supply: Air) -> Int {
+pub fn widest_opening(plant: Plant, outside: Air, supply: Air) -> Int {
   excess = outside.moisture - supply.moisture
   if excess == 0 or (excess < 0 and plant.design.has_evaporator) { return 1000 }
   coil = plant.coil_surface

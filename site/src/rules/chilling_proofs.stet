@@ -71,7 +71,7 @@ proof fn drying_cools(plant: Plant, outside: Air, setting: Setting) {
 proof fn best_supply_is_no_worse(band: Band, plant: Plant, outside: Air, other: Setting) {
   require band.holds(other.supply) and runs_chilled(plant.design, outside, other)
 
-  spec moved = Setting { blend: other.blend, supply: best_supply(band, plant, outside) }
+  spec moved = Setting { blend: other.blend, supply: best_supply(band, plant, outside.moisture) }
   claim has_right_moisture(plant, outside, moved)
   claim surplus_heat(plant.design, outside, moved) <= surplus_heat(plant.design, outside, other)
 
@@ -85,7 +85,7 @@ proof fn best_supply_is_no_worse(band: Band, plant: Plant, outside: Air, other: 
 // If the chiller works at one opening and isn't needed with the dampers wide open, then somewhere
 // between them is free cooling.
 proof fn free_between(band: Band, plant: Plant, outside: Air, other: Setting) {
-  spec best = best_supply(band, plant, outside)
+  spec best = best_supply(band, plant, outside.moisture)
 
   require is_band_of(band, plant) and band.holds(other.supply)
   require runs_chilled(plant.design, outside, other)
@@ -120,7 +120,7 @@ proof fn beats(band: Band, plant: Plant, outside: Air, other: Setting) {
   if band.holds(other.supply)
       and other.blend.total() == 1000
       and runs_chilled(design, outside, other) {
-    supply = best_supply(band, plant, outside)
+    supply = best_supply(band, plant, outside.moisture)
     moved = Setting { blend: other.blend, supply }
     best_supply_is_no_worse(band, plant, outside, other)
     opening_is_exact(plant, outside, moved)
