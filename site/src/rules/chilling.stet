@@ -24,6 +24,9 @@ pub fn find(plant: Plant, outside: Air) -> Setting? {
   }
 
   claim every other: Setting { is_no_worse(result, other, plant, outside) }
+  claim if result is some(found) {
+    any band in plant.bands { find_in(band, plant, outside) == found }
+  }
 
   var best: Setting? = none
   for at, band in plant.bands {
@@ -31,6 +34,10 @@ pub fn find(plant: Plant, outside: Air) -> Setting? {
       every tried in plant.bands[..at] {
         if tried.holds(other.supply) { is_no_worse(best, other, plant, outside) }
       }
+    }
+
+    invariant if best is some(found) {
+      any tried in plant.bands[..at] { find_in(tried, plant, outside) == found }
     }
 
     proof band_is_searched(band, plant, outside)
@@ -43,7 +50,7 @@ pub fn find(plant: Plant, outside: Air) -> Setting? {
   best
 }
 
-fn find_in(band: Band, plant: Plant, outside: Air) -> Setting? {
+pub fn find_in(band: Band, plant: Plant, outside: Air) -> Setting? {
   design = plant.design
   if band.temperature <= design.coldest_coil { return none }
 

@@ -14,7 +14,7 @@ spec fn has_right_moisture(plant: Plant, outside: Air, setting: Setting) -> Bool
   }
 }
 
-proof fn band_is_searched(band: Band, plant: Plant, outside: Air) {
+pub proof fn band_is_searched(band: Band, plant: Plant, outside: Air) {
   require is_band_of(band, plant) and not has_free_cooling(plant.design, outside)
   claim if find_in(band, plant, outside) is some(found) {
     found.blend.total() == 1000 and runs_chilled(plant.design, outside, found)
@@ -65,6 +65,18 @@ proof fn drying_cools(plant: Plant, outside: Air, setting: Setting) {
   claim surplus_heat(plant.design, outside, setting)
     == surplus_water(outside, setting)
       + heat_per_tenth_degree * surplus_warmth(plant.design, outside, setting)
+}
+
+// So air that's being dried always needs the chiller.
+pub proof fn drying_takes_chilling(plant: Plant, outside: Air, setting: Setting) {
+  require setting.blend.total() == 1000 and setting.supply.temperature > plant.design.coldest_coil
+  require 0 < setting.blend.outside <= widest_opening(plant, outside, setting.supply)
+  require setting.supply.moisture < outside.moisture
+  claim setting.chilling(plant.design, outside) > 0
+
+  opening_is_exact(plant, outside, setting)
+  drying_cools(plant, outside, setting)
+  prove surplus_water(outside, setting) > 0
 }
 
 // Moving to the band's best supply keeps a setting workable, and adds no load.

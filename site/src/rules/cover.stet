@@ -1,27 +1,44 @@
 // A set of temperatures, to which a stretch of any length can be added in one step.
 import ./air { Temperature }
 
-// For each temperature from the first on, this has the end of the longest stretch that starts
-// there.
-pub type Cover { first: Temperature, ends: List<Int> }
+// It has room for `first` to `last`. For each of those, `ends` has the end of the longest stretch
+// that starts there.
+pub type Cover { pub readonly first: Temperature, pub readonly last: Temperature, ends: List<Int> }
+  claim @ends.size == @last - @first + 1
 
-// It's empty, and has room for these temperatures and those between them.
+pub spec fn Cover.has(self, temperature: Int) -> Bool {
+  any at in 0..@ends.size { @first + at <= temperature <= @ends[at] }
+}
+
 pub fn Cover.new(first: Temperature, last: Temperature) -> Cover {
   require first <= last
+  claim result.first == first and result.last == last
+  claim every temperature: Temperature { not result.has(temperature) }
 
-  Cover { first, ends: List.filled(last - first + 1, first - 1) }
+  Cover { first, last, ends: List.filled(last - first + 1, first - 1) }
 }
 
 pub fn Cover.add(edit self, from: Temperature, to: Temperature) {
-  require 0 <= from - @first < @ends.size
+  require @first <= from <= @last
+  claim @first == old @first and @last == old @last
+  claim every temperature: Temperature {
+    @has(temperature) == ((old self).has(temperature) or from <= temperature <= to)
+  }
 
   @ends[from - @first] = max(@ends[from - @first], to)
 }
 
 // Says of each temperature that there's room for whether it's in the set.
 pub fn Cover.flags(self) -> List<Bool> {
+  claim result.size == @last - @first + 1
+  claim every at in 0..result.size { result[at] == @has(@first + at) }
+
   var flags = List<Bool>(), reach = @first - 1
   for at, end in @ends {
+    invariant every start in 0..at { @ends[start] <= reach }
+    invariant reach < @first or any start in 0..at { @ends[start] == reach }
+    invariant flags.size == at and every done in 0..at { flags[done] == @has(@first + done) }
+
     reach = max(reach, end)
     flags.push(@first + at <= reach)
   }

@@ -17,6 +17,15 @@ pub fn find(plant: Plant, outside: Air) -> Setting? {
     }
   }
 
+  // The chart's colors rest on which band is chosen.
+  claim if result is some(found) {
+    any band in plant.bands { find_in(band, plant.design, outside) == found }
+  }
+
+  claim if result is some(found) and found.wetting(outside) != 0 {
+    (found.blend.returned == 0) == prefers_wide_open(plant.bands, plant, outside)
+  }
+
   var best: Setting? = none
   for at, band in plant.bands {
     invariant if best is none {
@@ -29,8 +38,17 @@ pub fn find(plant: Plant, outside: Air) -> Setting? {
       }
     }
 
+    invariant if best is some(found) {
+      (found.blend.returned == 0) == prefers_wide_open(plant.bands[..at], plant, outside)
+        and any tried in plant.bands[..at] { find_in(tried, plant.design, outside) == found }
+    }
+
     setting = find_in(band, plant.design, outside) else continue
     if setting.wetting(outside) == 0 { return setting }
+    prove every tried in plant.bands[..at] {
+      setting.blend.returned > 0 or not mixes_at_floor(tried, plant, outside)
+    }
+
     saves_water = setting.blend.returned == 0 or band.driest == plant.bands[0].driest
     if best is none or saves_water { best = setting }
   }
@@ -38,9 +56,22 @@ pub fn find(plant: Plant, outside: Air) -> Setting? {
   best
 }
 
+// Where water is needed, the dampers are wide open if they can be, unless a warmer supply that
+// needs no more moisture would let in less outside air.
+pub spec fn prefers_wide_open(bands: [Band], plant: Plant, outside: Air) -> Bool {
+  (any band in bands { find_in(band, plant.design, outside)?.blend.returned == 0 })
+    and every band in bands { not mixes_at_floor(band, plant, outside) }
+}
+
+pub spec fn mixes_at_floor(band: Band, plant: Plant, outside: Air) -> Bool {
+  find_in(band, plant.design, outside) is some(setting)
+    and setting.blend.returned > 0
+    and plant.bands.first()?.driest == band.driest
+}
+
 // Only the driest supply that could work needs trying. Any more water would cool the air further,
 // and so close the outside damper further.
-fn find_in(band: Band, design: Design, outside: Air) -> Setting? {
+pub fn find_in(band: Band, design: Design, outside: Air) -> Setting? {
   claim if result is none {
     every other: Setting {
       not (band.holds(other.supply) and runs_free(design, outside, other))

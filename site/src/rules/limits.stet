@@ -1,5 +1,8 @@
 // The limits on the air that's supplied to the servers.
-import ./air { Air, Moisture, Pressure, RelativeHumidity, Temperature, moisture_at, saturation }
+import ./air {
+  Air, Moisture, Pressure, RelativeHumidity, Temperature, moisture_at, saturation,
+  warmer_holds_more,
+}
 
 // These go a little past ASHRAE's widest class.
 pub type SupplyTemperature = Temperature where 50 <= it <= 450
@@ -54,10 +57,17 @@ pub fn Band.holds(self, supply: Air) -> Bool {
   supply.temperature == @temperature and @driest <= supply.moisture <= @dampest
 }
 
+// Each band is warmer than those before it, and neither of its ends is drier.
 pub spec fn are_in_order(bands: [Band]) -> Bool {
   every later in 0..bands.size {
-    every earlier in 0..later { bands[earlier].temperature < bands[later].temperature }
+    every earlier in 0..later { is_before(bands[earlier], bands[later]) }
   }
+}
+
+pub spec fn is_before(cool: Band, warm: Band) -> Bool {
+  cool.temperature < warm.temperature
+    and cool.driest <= warm.driest
+    and cool.dampest <= warm.dampest
 }
 
 // Slices the limits into bands, from the coolest to the warmest. There are none if the limits on
@@ -71,7 +81,15 @@ pub fn Limits.bands(self, pressure: Pressure) -> List<Band> {
 
   var bands = List<Band>()
   for temperature in @lowest_temperature..=@highest_temperature {
+    invariant every cooler in bands {
+      cooler.temperature < temperature and cooler == @band_at(cooler.temperature, pressure)
+    }
+
     band = @band_at(temperature, pressure)
+    prove every cooler in bands { is_before(cooler, band) } by {
+      bands_rise(self, cooler.temperature, temperature, pressure)
+    }
+
     if band.driest <= band.dampest { bands.push(band) }
   }
 
@@ -90,6 +108,20 @@ fn Limits.band_at(self, temperature: SupplyTemperature, pressure: Pressure) -> B
       moisture_at(temperature, @highest_humidity, pressure),
     ),
   }
+}
+
+proof fn bands_rise(
+  limits: Limits,
+  cool: SupplyTemperature,
+  warm: SupplyTemperature,
+  pressure: Pressure,
+) {
+  require cool < warm
+  claim is_before(limits.band_at(cool, pressure), limits.band_at(warm, pressure))
+
+  warmer_holds_more(cool, warm, limits.lowest_humidity, pressure)
+  warmer_holds_more(cool, warm, limits.highest_humidity, pressure)
+  warmer_holds_more(cool, warm, 1000, pressure)
 }
 
 // The envelopes in ASHRAE's Thermal Guidelines for Data Processing Environments.

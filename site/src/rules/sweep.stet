@@ -5,10 +5,13 @@
 // offers.
 import ./air { Air, Moisture, Temperature, heat_per_tenth_degree }
 import ./chilling { best_supply, widest_opening }
+import ./control { decide }
 import ./cover { Cover }
 import ./limits { Band }
 import ./mode { Mode }
 import ./plant { Design, Plant }
+
+part sweep_proofs
 
 // These are in the order that `decide` prefers them. The floor is the least moisture that the
 // limits ever allow.
@@ -37,15 +40,18 @@ pub fn modes_along(
   to: Temperature,
 ) -> List<Mode?> {
   require from <= to
-
-  var modes = List<Mode?>.filled(to - from + 1, none)
-  for way in Way.all {
-    for at, is_offered in offered_along(way, plant, moisture, from, to) {
-      if is_offered and modes[at] is none { modes[at] = way.mode }
-    }
+  claim result.size == to - from + 1
+  claim every at in 0..result.size {
+    result[at] == decide(plant, Air { temperature: from + at, moisture }).mode()
   }
 
-  modes
+  offered = Way.all.map(way => offered_along(way, plant, moisture, from, to))
+  List.filled_by(to - from + 1, at => {
+    spec outside = Air { temperature: from + at, moisture }
+    proof first_way_is_decided(plant, outside)
+    prove every way: Way { offered[Int(way)][at] == is_offered(way, plant, outside) }
+    Way.all.first_where(way => offered[Int(way)][at])?.mode
+  })
 }
 
 fn offered_along(
@@ -55,23 +61,48 @@ fn offered_along(
   from: Temperature,
   to: Temperature,
 ) -> List<Bool> {
+  require from <= to
+  claim result.size == to - from + 1
+  claim every at in 0..result.size {
+    result[at] == is_offered(way, plant, Air { temperature: from + at, moisture })
+  }
+
   var cover = Cover(from, to)
-  for band in plant.bands {
-    span = span_of(way, band, plant, moisture) else continue
-    first = max(from, (span.least - moisture).ceil_div(heat_per_tenth_degree))
-    last = min(to, (span.most - moisture).floor_div(heat_per_tenth_degree))
-    if first > last { continue }
-    if is_patchy(way, band, plant, moisture) {
-      add_within_capacity(edit cover, band, plant, moisture, first, last)
-    } else {
-      cover.add(first, last)
+  for at, band in plant.bands {
+    invariant cover.first == from and cover.last == to
+    invariant every temperature in from..=to {
+      cover.has(temperature) == any tried in plant.bands[..at] {
+        offers(tried, way, plant, Air { temperature, moisture })
+      }
     }
+
+    add_offered(edit cover, way, band, plant, moisture)
   }
 
   cover.flags()
 }
 
+fn add_offered(edit cover: Cover, way: Way, band: Band, plant: Plant, moisture: Moisture) {
+  claim cover.first == old cover.first and cover.last == old cover.last
+  claim every temperature in cover.first..=cover.last {
+    cover.has(temperature)
+      == ((old cover).has(temperature) or offers(band, way, plant, Air { temperature, moisture }))
+  }
+
+  span = span_of(way, band, plant, moisture) else return
+  first = max(cover.first, (span.least - moisture).ceil_div(heat_per_tenth_degree))
+  last = min(cover.last, (span.most - moisture).floor_div(heat_per_tenth_degree))
+  if first > last { return }
+  if is_patchy(way, band, plant, moisture) {
+    add_within_capacity(edit cover, band, plant, moisture, first, last)
+  } else {
+    cover.add(first, last)
+  }
+}
+
 fn span_of(way: Way, band: Band, plant: Plant, moisture: Moisture) -> Span? {
+  claim never panics
+
   if not way.mode.uses_chiller { return free_span(way, band, plant, moisture) }
   if band.temperature <= plant.design.coldest_coil { return none }
   supply = best_supply(band, plant, moisture)
@@ -92,7 +123,7 @@ fn free_span(way: Way, band: Band, plant: Plant, moisture: Moisture) -> Span? {
   match way {
     :as_it_is if not needs_water => Span { least: driest, most: driest }
     :mixed if not needs_water => mixing
-    :wetted_to_floor if band.driest == plant.bands[0].driest => mixing
+    :wetted_to_floor if plant.bands.first()?.driest == band.driest => mixing
     :wetted if design.has_evaporator => Span { least: driest, most: dampest }
     :mixed_and_wetted => mixing
     else => none
@@ -162,7 +193,20 @@ fn add_within_capacity(
   first: Temperature,
   last: Temperature,
 ) {
+  require cover.first <= first <= last <= cover.last
+  proved require is_helpful(Air { temperature: last, moisture }, band, plant)
+  claim cover.first == old cover.first and cover.last == old cover.last
+  claim every temperature: Temperature {
+    outside = Air { temperature, moisture }
+    cover.has(temperature)
+      == ((old cover).has(temperature)
+        or (first <= temperature <= last and fits_with(outside, outside, band, plant)))
+  }
+
+  decreases last - first
+
   (coolest, warmest) = (Air { temperature: first, moisture }, Air { temperature: last, moisture })
+  proof ends_bound_the_rest(band, plant, coolest, warmest)
   if not fits_with(warmest, coolest, band, plant) { return }
   if fits_with(coolest, warmest, band, plant) { return cover.add(first, last) }
 
