@@ -1,6 +1,7 @@
-import ../rules/control { decide }
 import ../rules/limits { Guideline }
 import ../rules/plant { Design }
+import ../rules/weather { Weather }
+import ./frame { frame_for }
 
 const designs = [
   Design {},
@@ -63,4 +64,54 @@ test "the usual design has every zone, and each zone's example is in it" {
   zones = map_zones(plant, Frame {})
   expect zones.size == Mode.all.size + 1
   for zone in zones { expect decide(plant, zone.example).mode() == zone.mode }
+}
+
+data Rectangle { mode: Mode?, left: F64, right: F64, top: F64, bottom: F64 }
+
+// Reads back a path whose parts are each "M left bottom H right V top H left Z".
+fn rectangles(zone: Zone, frame: Frame, plant: Plant) -> List<Rectangle> {
+  zone.path(frame, plant).split('Z').list().filter(part => not part.is_empty()).map(part => {
+    spaced = part.replace("M", " ").replace("H", " ").replace("V", " ")
+    [left, bottom, right, top, back] =
+      spaced.words().list().filter_map(word => word.to_float()) else panic("it has five numbers")
+    expect back == left
+    Rectangle { mode: zone.mode, left, right, top, bottom }
+  })
+}
+
+// Tries the bottom, the middle and the top of some rows, at every tenth of a degree.
+fn check_paint(plant: Plant, frame: Frame, first_row: Int) {
+  painted = map_zones(plant, frame).flat_map(zone => rectangles(zone, frame, plant))
+  row_height = F64(frame.dampest) / 350.0
+  for row in first_row..350 by 25 {
+    middle = ((F64(row) + 0.5) * row_height + 1e-6).floor().to_int_clamped()
+    if middle > saturation(frame.hottest, plant.design.pressure) { continue }
+    for share in [0.03, 0.5, 0.97] {
+      moisture = (F64(row) + share) * row_height
+      across = painted.filter(shape => shape.top <= frame.y(moisture) <= shape.bottom)
+      for temperature in frame.coldest..=frame.hottest {
+        limit = saturation(temperature, plant.design.pressure)
+        if moisture > F64(limit) { continue }
+        x = frame.x(F64(temperature))
+        found = across.filter(shape => shape.left <= x <= shape.right)
+        expect found.size == 1
+        if share == 0.5 and middle <= limit {
+          expect found[0].mode == decide(plant, Air { temperature, moisture: middle }).mode()
+        }
+      }
+    }
+  }
+}
+
+type FirstRow = Int where 0 <= it < 25
+
+test "weather under the curve is painted once, in its mode's color" (
+  design: Design,
+  guideline: Guideline?,
+  weather: Weather,
+  first_row: FirstRow,
+) {
+  set_time_limit(120s)
+  plant = Plant(Design { ..design, limits: guideline?.limits() else design.limits })
+  check_paint(plant, frame_for(plant, weather.at_intake(design.pressure), []), first_row)
 }

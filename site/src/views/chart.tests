@@ -1,6 +1,6 @@
 import test_tabs { BrowserTab, css, open_tab }
 import ../helpers { enter, set_weather, verdict }
-import ../rules/mode { Mode, zone_name }
+import ../rules/mode { Mode, all_zones, zone_name }
 
 with test_tabs
 
@@ -110,6 +110,36 @@ test "each zone is painted where its weather is, and no other is" {
 
     expect painted == [mode]
   }
+}
+
+test "the paint follows the design and the scales" {
+  tab = open_tab("/")
+  enter(tab, "Least outside air", "40")
+  enter(tab, "Chiller capacity", "600")
+
+  // This makes the scale start at -20 °C.
+  enter(tab, "Temperature", "-15")
+  painted = [(5.0, 2.04), (10.0, 6.04), (38.0, 9.0), (32.0, 18.04)].map(((celsius, grams)) => {
+    point = (14.0 + (celsius + 20.0) * 772.0 / 70.0, place_of(celsius, grams).1)
+    all_zones().filter(zone => {
+      path = css(".zone[data-mode={zone_name(zone)}]")
+      tab.count(path) > 0 and covers(tab.attribute(path, "d") else "", point)
+    })
+  })
+
+  expect painted == [[none], [some(:mixing)], [some(:evaporation_and_chiller)], [none]]
+}
+
+const style_sheet: Str = embed "../../style.css"
+
+test "each zone has a color of its own, in the light and in the dark" {
+  colors = all_zones().flat_map(zone => {
+    (_, rule) = style_sheet.cut_text("[data-mode=\"{zone_name(zone)}\"] \{ --zone: light-dark(")
+    (pair, _) = (rule else panic("the style sheet colors each zone")).cut(')')
+    pair.split(',').list().map(color => "{color.trim()}")
+  })
+
+  expect Set.of(colors).size == 2 * all_zones().size
 }
 
 // A zone's path is made of rectangles, each of which is "M left bottom H right V top H left Z".
