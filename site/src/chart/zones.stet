@@ -16,6 +16,10 @@ pub data Zone { mode: Mode?, runs: List<Run>, example: Air }
 
 // There's a zone for each mode that's on the chart, in order, and then one for unreachable weather.
 pub fn map_zones(plant: Plant, frame: Frame) -> List<Zone> {
+  // The one recursion halves a row, so it's at most a dozen calls deep.
+  claim never panics except ["deep recursion"]
+  claim terminates
+
   // Each weather along the middle of a row is in the zone of its mode, and in no other.
   claim every row in 0..row_count {
     every temperature in frame.coldest..=frame.hottest {

@@ -6,7 +6,7 @@ import ./mode { Mode, describes, mode_of }
 import ./obstacle { Obstacle, explains }
 import ./plant { Design, Plant }
 import ./setting {
-  Setting, fits_chiller, has_free_cooling, runs_chilled, runs_dry, runs_free, surplus_heat,
+  Blend, Setting, fits_chiller, has_free_cooling, runs_chilled, runs_dry, runs_free, surplus_heat,
 }
 
 pub type Outcome = runs(Mode, Setting) | unreachable(Obstacle)
@@ -43,6 +43,11 @@ pub fn decide(plant: Plant, outside: Air) -> Outcome {
   // When the chiller runs, no other setting would give it less to do.
   claim if result is :runs(mode, setting) and mode.uses_chiller {
     every other: Setting { chilling.is_no_worse(setting, other, plant, outside) }
+  }
+
+  // The page says that recirculation keeps the outside damper at its minimum.
+  claim if result is :runs(:recirculation, setting) {
+    setting.blend == Blend.per_thousand(design.least_outside_air)
   }
 
   // Weather is never given up on while the chiller could meet the limits.

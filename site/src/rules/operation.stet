@@ -27,6 +27,9 @@ pub fn Operation.stages(self) -> List<Stage> {
 
 pub fn operate(plant: Plant, weather: Weather) -> Operation {
   spec design = plant.design
+  claim never panics
+  claim terminates
+
   claim result.outside == weather.at_intake(design.pressure)
   claim result.outcome == decide(plant, result.outside.air)
   claim (result.treatment is none) == (result.outcome is :unreachable(_))

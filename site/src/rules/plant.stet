@@ -50,6 +50,8 @@ pub type Plant {
   }
 
 pub fn Plant.new(design: Design) -> Plant {
+  claim never panics
+  claim terminates
   claim result.design == design
 
   Plant { design, bands: design.limits.bands(design.pressure), coil_surface: design.coil_surface() }

@@ -13,6 +13,8 @@ pub data HourResult { mode: Mode?, water: F64, chilling: Int }
 pub data Tally { hours: Int, water: F64, chilling: Int, peak: Int }
 
 pub fn survey(plant: Plant, hours: [Weather]) -> List<HourResult> {
+  claim never panics
+  claim terminates
   claim result.size == hours.size
   claim every at in 0..hours.size { result[at].mode == operate(plant, hours[at]).outcome.mode() }
 
