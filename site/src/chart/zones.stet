@@ -84,7 +84,6 @@ fn group_by_mode(runs: [Run]) -> List<Zone> {
     invariant have_distinct_modes(zones)
       and every zone in zones { all_zones()[..at].has(zone.mode) }
 
-    prove not all_zones()[..at].has(mode)
     own = runs.filter(run => run.mode == mode)
     example = middle_of(own) else continue
     zones.push(Zone { mode, runs: own, example })
@@ -104,8 +103,6 @@ fn scan_row(plant: Plant, frame: Frame, moisture: Moisture) -> List<Run> {
   var start = 0
   for at, mode in modes {
     invariant 0 <= start <= at and (at < modes.size or start == at)
-    invariant every since in start..min(at + 1, modes.size) { modes[since] == modes[start] }
-    invariant every run in runs { is_true(run, plant) }
     invariant every temperature in from..from + start {
       any run in runs { run.holds(Air { temperature, moisture }) }
     }

@@ -14,9 +14,7 @@ proof fn load_is_near_drop(treatment: Treatment, setting: Setting, design: Desig
   claim mixed.temperature >= setting.supply.temperature
 
   (drop, parts) = (mixed.enthalpy() - setting.supply.enthalpy(), setting.blend.total())
-  prove (drop - 21) * parts <= surplus_heat(design, outside, setting) <= (drop + 21) * parts
   load_is_near(setting, drop, design, outside)
-  if treatment.wetted is none and treatment.chilled is none { prove mixed == setting.supply }
 }
 
 proof fn mixture_is_under_60(treatment: Treatment, setting: Setting, design: Design, outside: Air) {
@@ -25,16 +23,7 @@ proof fn mixture_is_under_60(treatment: Treatment, setting: Setting, design: Des
   claim treatment.mixed.air.temperature <= 600
 }
 
-// What linear enthalpy leaves out of the drop from one air to another.
-proof fn gap_between(mixed: Air, supply: Air) {
-  spec (cooling, drying) =
-    (mixed.temperature - supply.temperature, mixed.moisture - supply.moisture)
-  claim ashrae_enthalpy(mixed) - ashrae_enthalpy(supply)
-    == microjoules_per_heat_unit * (mixed.enthalpy() - supply.enthalpy())
-      + cooling * (186 * mixed.moisture - 1_900_000)
-      + drying * (1000 + 186 * supply.temperature)
-}
-
+// These are the ranges that the usual inputs allow, and 12,300,000 µJ a kilogram is one kilowatt.
 proof fn usual_gap(mixed: Air, supply: Air, load: Int) {
   spec removed = ashrae_enthalpy(mixed) - ashrae_enthalpy(supply)
   spec below = if load == 0 { 8 } else { 30 }
@@ -44,8 +33,6 @@ proof fn usual_gap(mixed: Air, supply: Air, load: Int) {
   require 0 <= load <= 1200 and is_load_for(load, mixed.enthalpy() - supply.enthalpy(), Design {})
 
   claim (load - 101) * 12_300_000 <= removed <= (load + below) * 12_300_000
-
-  gap_between(mixed, supply)
 }
 
 proof fn general_gap(mixed: Air, supply: Air, load: Int, design: Design) {
@@ -54,8 +41,13 @@ proof fn general_gap(mixed: Air, supply: Air, load: Int, design: Design) {
     and is_load_for(load, mixed.enthalpy() - supply.enthalpy(), design)
   claim is_within_tolerance(load, mixed, supply, design)
 
-  gap_between(mixed, supply)
   (cooling, drying) = (mixed.temperature - supply.temperature, mixed.moisture - supply.moisture)
+
+  // This is what linear enthalpy leaves out, and the two steps below bound its two parts.
+  prove ashrae_enthalpy(mixed) - ashrae_enthalpy(supply)
+    == microjoules_per_heat_unit * (mixed.enthalpy() - supply.enthalpy())
+      + cooling * (186 * mixed.moisture - 1_900_000)
+      + drying * (1000 + 186 * supply.temperature)
   prove (cooling * (186 * mixed.moisture - 1_900_000)).abs() <= cooling * 3_308_000
   prove (drying * (1000 + 186 * supply.temperature)).abs() <= drying.abs() * 84_700
   drop = microjoules_per_heat_unit * (mixed.enthalpy() - supply.enthalpy())
@@ -63,5 +55,4 @@ proof fn general_gap(mixed: Air, supply: Air, load: Int, design: Design) {
   removed = ashrae_enthalpy(mixed) - ashrae_enthalpy(supply)
   tolerance = 85_000 * (heat_per_tenth_degree * cooling + drying.abs()) + rounding
   mul_monotonic(drop + rounding, removed + tolerance, design.heat)
-  mul_monotonic(removed - tolerance, drop - rounding, design.heat)
 }

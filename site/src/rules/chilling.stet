@@ -36,10 +36,6 @@ pub fn find(plant: Plant, outside: Air) -> Setting? {
       }
     }
 
-    invariant if best is some(found) {
-      any tried in plant.bands[..at] { find_in(tried, plant, outside) == found }
-    }
-
     proof band_is_searched(band, plant, outside)
     setting = find_in(band, plant, outside) else continue
     load = setting.chilling(plant.design, outside)

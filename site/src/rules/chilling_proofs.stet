@@ -43,8 +43,10 @@ proof fn opening_is_exact(plant: Plant, outside: Air, setting: Setting) {
   pull = supply.moisture - coil.moisture
   drop = supply.temperature + plant.design.rise - outside.temperature
 
-  // The water to take out and the cooling to do it with are both linear in the opening.
+  // The water to take out is linear in the opening.
   prove surplus_water(outside, setting) == opening * excess
+
+  // So is the cooling to do it with.
   prove surplus_warmth(plant.design, outside, setting) == 1000 * plant.design.rise - opening * drop
   if excess > 0 and pull > 0 {
     demand = excess * (supply.temperature - coil.temperature) + drop * pull
@@ -76,7 +78,6 @@ pub proof fn drying_takes_chilling(plant: Plant, outside: Air, setting: Setting)
 
   opening_is_exact(plant, outside, setting)
   drying_cools(plant, outside, setting)
-  prove surplus_water(outside, setting) > 0
 }
 
 // Moving to the band's best supply keeps a setting workable, and adds no load.

@@ -37,7 +37,6 @@ pub fn Cover.flags(self) -> List<Bool> {
   for at, end in @ends {
     invariant every start in 0..at { @ends[start] <= reach }
     invariant reach < @first or any start in 0..at { @ends[start] == reach }
-    invariant flags.size == at and every done in 0..at { flags[done] == @has(@first + done) }
 
     reach = max(reach, end)
     flags.push(@first + at <= reach)

@@ -51,10 +51,4 @@ pub proof fn load_is_near(setting: Setting, drop: Int, design: Design, outside: 
 
   claim is_load_for(load, drop, design)
   claim load >= 0 and (load == 0) == (chilling == 0)
-
-  (heat, gain) = (design.heat, design.heat_gain())
-  mul_monotonic((drop - 21) * parts, chilling, heat)
-  mul_monotonic(chilling, (drop + 21) * parts, heat)
-  scaling_keeps_order(heat * (drop - 21), load * gain, parts)
-  scaling_keeps_order((load - 1) * gain, heat * (drop + 21), parts)
 }

@@ -29,7 +29,6 @@ proof fn coil_is_to_blame(band: Band, plant: Plant, outside: Air) {
   claim can_be_chilled(Design { ..design, coldest_coil: 10 }, outside)
 
   if without_drying(band, design, outside) is some(setting) {
-    prove not runs_free(design, outside, setting)
     prove runs_chilled(Design { ..design, coldest_coil: 10 }, outside, setting)
   }
 }
@@ -70,7 +69,6 @@ proof fn less_air_is_enough(band: Band, plant: Plant, outside: Air) {
 
   supply = Air { temperature: band.temperature, moisture: max(outside.moisture, band.driest) }
   lack = supply.enthalpy() - outside.enthalpy()
-  prove lack > 0
   setting = Setting { blend: Blend { outside: design.heat_gain(), returned: lack }, supply }
   prove runs_free(Design { ..design, least_outside_air: 0 }, outside, setting)
 }
@@ -85,12 +83,9 @@ proof fn others_are_colder(band: Band, design: Design, outside: Air, setting: Se
 
   (opening, parts, gain) = (setting.blend.outside, setting.blend.total(), design.heat_gain())
   prove opening > 0 and setting.supply.moisture >= outside.moisture
-  prove design.has_evaporator or setting.supply.moisture == outside.moisture
   saving = setting.supply.enthalpy() + gain - outside.enthalpy()
   prove design.least_outside_air * saving > 1000 * gain
   mul_monotonic(design.least_outside_air * parts, 1000 * opening, saving)
-  scaling_keeps_order(1000 * gain, design.least_outside_air * saving, parts)
-  prove surplus_heat(design, outside, setting) == parts * gain - opening * saving
 }
 
 proof fn humidity_is_to_blame(plant: Plant, outside: Air) {
@@ -113,21 +108,16 @@ proof fn humidity_is_to_blame(plant: Plant, outside: Air) {
     prove not runs_chilled(design, outside, sealed)
   }
 
-  prove design.least_outside_air > 0
   if plant.bands.first_where(band => outside.moisture >= band.driest) is some(band) {
     supply = Air { temperature: band.temperature, moisture: band.driest }
-    prove band.holds(supply)
     prove is_permitted(design, outside, Setting { blend: Blend.per_thousand(1000), supply })
   }
 
   prove every setting: Setting {
     if is_permitted(design, outside, setting) { surplus_water(outside, setting) > 0 }
   } by {
-    prove setting.blend.outside > 0
     prove surplus_water(outside, setting)
       == setting.blend.outside * (outside.moisture - setting.supply.moisture)
-    prove design.has_evaporator or setting.supply.moisture <= outside.moisture
     prove any band in plant.bands { band.holds(setting.supply) }
-    prove setting.supply.moisture < outside.moisture
   }
 }

@@ -21,9 +21,7 @@ proof fn no_stage_is_clipped(design: Design, outside: Air, setting: Setting) {
 
   mixture_against_supply(design, outside, setting)
   (warmer, damper) = (mixture.temperature - supply.temperature, mixture.moisture - supply.moisture)
-  if damper <= 0 {
-    warmer_holds_more(supply.temperature, mixture.temperature, 1000, pressure)
-  } else {
+  if damper > 0 {
     // The coil can dry the mixture, so that's under the line from the coil through the supply.
     coil = design.coil_surface()
     rounding_keeps_slope(
@@ -66,25 +64,7 @@ proof fn mixture_against_supply(design: Design, outside: Air, setting: Setting) 
   claim rounds_to(heat, heat_per_tenth_degree * parts, left_to_cool)
 
   warmth = surplus_warmth(design, outside, setting)
-  prove heat == heat_per_tenth_degree * warmth + water
   prove warmth >= 0
-  prove rounds_to(heat, heat_per_tenth_degree * parts, left_to_cool)
-  prove rounds_to(warmth, parts, warmer)
-  prove rounds_to(water, parts, damper)
-  roundings_agree(warmth, water, parts, warmer, damper, left_to_cool)
-}
-
-proof fn roundings_agree(warmth: Int, water: Int, parts: Int, warmer: Int, damper: Int, left: Int) {
-  spec heat = heat_per_tenth_degree * warmth + water
-
-  require parts > 0 and warmth >= 0 and heat >= 0
-  require rounds_to(warmth, parts, warmer) and rounds_to(water, parts, damper)
-  require rounds_to(heat, heat_per_tenth_degree * parts, left)
-
-  claim warmer >= 0 and left >= 0
-  claim (water > 0 or damper <= 0) and (water < 0 or damper >= 0)
-  claim heat > 0 or (left == 0 and (water < 0 or warmer == 0))
-  claim water > 0 or left <= warmer
 }
 
 proof fn rounding_keeps_slope(
@@ -102,5 +82,4 @@ proof fn rounding_keeps_slope(
 
   mul_monotonic((2 * damper - 1) * parts, 2 * water, drop)
   mul_monotonic(2 * warmth, (2 * warmer + 1) * parts, pull)
-  scaling_keeps_order((2 * damper - 1) * drop, (2 * warmer + 1) * pull, parts)
 }

@@ -50,8 +50,6 @@ pub proof fn warmer_holds_more(
   claim moisture_at(cool, humidity, pressure) <= moisture_at(warm, humidity, pressure)
 
   curve_rises(saturation_curve, cool, warm)
-  (less, more) = (saturation_curve.at(cool), saturation_curve.at(warm))
-  more_vapor_is_more_water(less * humidity / 1000, more * humidity / 1000, pressure)
 }
 
 pub proof fn more_humid_holds_more(
@@ -62,9 +60,6 @@ pub proof fn more_humid_holds_more(
 ) {
   require lower <= higher
   claim moisture_at(temperature, lower, pressure) <= moisture_at(temperature, higher, pressure)
-
-  most = saturation_curve.at(temperature)
-  more_vapor_is_more_water(most * lower / 1000, most * higher / 1000, pressure)
 }
 
 // A straight line that leaves the curve at `cold`, and passes through air of up to 95% humidity,
@@ -89,15 +84,10 @@ pub proof fn line_stays_unsaturated(
   cooler = through.temperature - 1
   room_to_cool(saturation_curve, through.temperature, pressure)
   prove through.moisture + 2 <= saturation(cooler, pressure)
-  prove cold < cooler
   water_steepens(saturation_curve, cold, cooler, beyond.temperature, pressure)
   chord = saturation(cooler, pressure) - saturation(cold, pressure) - 1
   room = saturation(beyond.temperature, pressure) - saturation(cooler, pressure) + 1
   prove room * (cooler - cold) >= chord * (warmer + 1)
-  mul_monotonic(pull, chord, warmer + 1)
-  prove damper <= 0 or (2 * damper - 1) * (cooler - cold) <= 2 * pull * (warmer + 1)
-  prove damper <= 0 or 2 * damper - 1 <= 2 * room
-  warmer_holds_more(cooler, beyond.temperature, 1000, pressure)
 }
 
 proof fn curve_rises(curve: Curve, cool: Temperature, warm: Temperature) {
@@ -105,10 +95,7 @@ proof fn curve_rises(curve: Curve, cool: Temperature, warm: Temperature) {
   claim curve.at(cool) <= curve.at(warm)
   decreases warm - cool
 
-  if cool < warm {
-    curve_rises(curve, cool, warm - 1)
-    prove is_in_shape(curve.pressures, warm + 599)
-  }
+  if cool < warm { curve_rises(curve, cool, warm - 1) }
 }
 
 proof fn more_vapor_is_more_water(less: VaporPressure, more: VaporPressure, pressure: Pressure) {
@@ -124,9 +111,7 @@ proof fn room_to_cool(curve: Curve, temperature: Temperature, pressure: Pressure
 
   claim moisture_of(less, pressure) + 2 <= moisture_of(more, pressure)
 
-  prove is_in_shape(curve.pressures, temperature + 599)
   prove less + 20 * steps_per_pascal <= more
-  water_gained(less, more, pressure)
 }
 
 // How much more water goes with more vapor, to within the rounding of the two amounts.
@@ -150,13 +135,9 @@ proof fn water_gained(less: VaporPressure, more: VaporPressure, pressure: Pressu
 proof fn quotients_differ(a: Int, b: Int, p: Int, c: Int, d: Int, q: Int) {
   require -b < 2 * (p * b - a) <= b and -d < 2 * (q * d - c) <= d
   claim (q - p - 1) * (b * d) <= c * b - a * d <= (q - p + 1) * (b * d)
-
-  mul_monotonic(-b, 2 * (p * b - a), d)
-  mul_monotonic(2 * (p * b - a), b, d)
-  mul_monotonic(-d, 2 * (q * d - c), b)
-  mul_monotonic(2 * (q * d - c), d, b)
 }
 
+// Above freezing, the curve is never below the line through two neighboring entries.
 proof fn above_tangent(curve: Curve, at: Temperature, other: Temperature) {
   spec step = curve.at(at + 1) - curve.at(at)
 
@@ -173,10 +154,8 @@ proof fn above_tangent(curve: Curve, at: Temperature, other: Temperature) {
 
   if other > at + 1 {
     above_tangent(curve, at, other - 1)
-    prove is_in_shape(curve.pressures, other + 599)
   } else if other < at {
     above_tangent(curve, at, other + 1)
-    prove is_in_shape(curve.pressures, other + 601)
   }
 }
 
@@ -221,12 +200,10 @@ proof fn water_steepens(
   )
 }
 
+// These two are the arithmetic of that, first for vapor pressure and then for water.
 proof fn chords_compare(before: Int, after: Int, back: Int, ahead: Int, step: Int) {
   require back > 0 and ahead > 0 and before <= step * back and after >= step * ahead
   claim after * back >= before * ahead
-
-  mul_monotonic(before, step * back, ahead)
-  mul_monotonic(step * ahead, after, back)
 }
 
 proof fn scaled_chords(
@@ -242,9 +219,4 @@ proof fn scaled_chords(
   require back > 0 and ahead > 0 and weight > 0 and dry > 0 and high * back >= low * ahead
   require before * dry <= weight * low and after * dry >= weight * high
   claim after * back >= before * ahead
-
-  mul_monotonic(before * dry, weight * low, ahead)
-  mul_monotonic(low * ahead, high * back, weight)
-  mul_monotonic(weight * high, after * dry, back)
-  prove before * ahead * dry <= after * back * dry
 }

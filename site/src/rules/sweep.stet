@@ -69,7 +69,6 @@ fn offered_along(
 
   var cover = Cover(from, to)
   for at, band in plant.bands {
-    invariant cover.first == from and cover.last == to
     invariant every temperature in from..=to {
       cover.has(temperature) == any tried in plant.bands[..at] {
         offers(tried, way, plant, Air { temperature, moisture })

@@ -26,6 +26,7 @@ spec fn is_helpful(outside: Air, band: Band, plant: Plant) -> Bool {
     < best_supply(band, plant, outside.moisture).enthalpy() + plant.design.heat_gain()
 }
 
+// What's sure at the ends of a stretch is sure all through it.
 proof fn ends_bound_the_rest(band: Band, plant: Plant, coolest: Air, warmest: Air) {
   require coolest.moisture == warmest.moisture and is_helpful(warmest, band, plant)
   claim every temperature in coolest.temperature..=warmest.temperature {
@@ -70,7 +71,6 @@ proof fn opens_from_least(opening: Int, plant: Plant, outside: Air, supply: Air)
     demand = excess * (supply.temperature - coil.temperature) + drop * pull
     spare = 1000 * rise * pull - opening * excess * (supply.temperature - coil.temperature)
     prove (drop <= spare.floor_div(opening * pull)) == (drop * (opening * pull) <= spare)
-    prove (drop * (opening * pull) <= spare) == (opening * demand <= 1000 * (rise * pull))
     prove (opening <= widest_opening(plant, outside, supply))
       == (opening * demand <= 1000 * (rise * pull))
   }
@@ -79,15 +79,9 @@ proof fn opens_from_least(opening: Int, plant: Plant, outside: Air, supply: Air)
 proof fn warmer_opens_wider(plant: Plant, cool: Air, warm: Air, supply: Air) {
   require cool.moisture == warm.moisture and cool.temperature <= warm.temperature
   claim 0 <= widest_opening(plant, cool, supply) <= widest_opening(plant, warm, supply) <= 1000
-
-  opening = widest_opening(plant, cool, supply)
-  prove 0 <= opening <= 1000
-  if opening > 0 {
-    opens_from_least(opening, plant, cool, supply)
-    opens_from_least(opening, plant, warm, supply)
-  }
 }
 
+// This is written out, since the proofs take the ways one at a time.
 spec fn first_offered(plant: Plant, outside: Air) -> Mode? {
   if is_offered(:as_it_is, plant, outside) { return Way.as_it_is.mode }
   if is_offered(:mixed, plant, outside) { return Way.mixed.mode }
@@ -212,7 +206,6 @@ proof fn chilled_ways_match(band: Band, plant: Plant, outside: Air) {
     }
 
     setting = Setting { blend: Blend.per_thousand(opening), supply }
-    prove setting.chilling(design, outside) == 1000 * gain - opening * saving
     capacity_is_exact(setting, design, outside)
     if supply.moisture < outside.moisture
         and 0 < opening <= widest_opening(plant, outside, supply) {
@@ -248,9 +241,6 @@ proof fn recirculation_is_exact(supply: Air, plant: Plant, outside: Air) {
       and 1000 * gain - design.least_outside_air * saving <= most_chilling(design))
 
   opens_from_least(design.least_outside_air, plant, outside, supply)
-  spare = most_chilling(design) - 1000 * gain
-  if spare >= 0 { quotient_bound(spare, design.least_outside_air, -saving) }
-  scaling_keeps_order(0, saving, design.least_outside_air)
 }
 
 proof fn capacity_is_exact(setting: Setting, design: Design, outside: Air) {
@@ -331,7 +321,6 @@ proof fn wetting_saves_more(cool: Band, warm: Band, plant: Plant, outside: Air) 
       and chilling.find_in(warm, plant, outside) is some(better)
       and mode_of(better, plant.design, outside) == :evaporation_and_chiller {
     gain = plant.design.heat_gain()
-    prove plant.design.has_evaporator and better.blend.outside == 1000
     prove worse.blend.total() == 1000 and worse.supply.enthalpy() < better.supply.enthalpy()
     saving = worse.supply.enthalpy() + gain - outside.enthalpy()
     prove worse.chilling(plant.design, outside) == 1000 * gain - worse.blend.outside * saving
