@@ -68,7 +68,7 @@ pub spec fn is_beyond_any_chiller(design: Design, outside: Air) -> Bool {
   }
 }
 
-// What each reason tells the engineer, and that the advice which the page gives with it would work.
+// What each reason tells the engineer. Where the page advises less outside air, that would work.
 pub spec fn explains(obstacle: Obstacle, design: Design, outside: Air) -> Bool {
   match obstacle {
     :limits_conflict => not allows_some_air(design)

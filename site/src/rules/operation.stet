@@ -18,6 +18,15 @@ pub data Treatment { returned: Stage, mixed: Stage, wetted: Stage? = none, chill
 pub fn Treatment.supply(self) -> Stage { @chilled else (@wetted else @mixed) }
 
 pub fn Operation.stages(self) -> List<Stage> {
+  // The claims about an operation go over this list, so it mustn't leave a stage out.
+  claim result.first() == @outside
+  claim if @treatment is some(treatment) {
+    result.last() == treatment.supply()
+      and result.has(treatment.returned)
+      and result.has(treatment.mixed)
+      and result.has(treatment.wetted else treatment.mixed)
+  }
+
   treatment = @treatment else return [@outside]
   var stages: List<Stage> = [@outside, treatment.returned, treatment.mixed]
   if treatment.wetted is some(wetted) { stages.push(wetted) }
@@ -35,6 +44,7 @@ pub fn operate(plant: Plant, weather: Weather) -> Operation {
   claim (result.treatment is none) == (result.outcome is :unreachable(_))
   claim every stage in result.stages() {
     stage.air.moisture <= saturation(stage.air.temperature, design.pressure)
+      and stage.pressure == design.pressure
   }
 
   // The last stage that's shown is within the limits, and the coil's is shown just when it's on.
