@@ -33,10 +33,11 @@ SPEC.md leaves these open, so they were decided here.
 - A coil pulls air toward saturation at its own temperature, so it dries only as it cools.
 - Outdoor water past saturation is fog, which drains at the intake.
 - Weather is unreachable if the chiller is too small, the coil is too warm, the least outside air is
-  too cold, the air is too dry with no evaporator, or the limits contradict each other.
+  too cold or too humid, the air is too dry with no evaporator, or the limits contradict each other.
+  One reason is given, even if several hold.
 - Saturation follows ASHRAE's equations, over ice below freezing. Enthalpy is linear, at 1.025 kJ/kg
   for a degree and 2.5 kJ for a gram of water. From −10 to 45 °C and up to 25 g/kg, that's within
-  1.3 kJ/kg of ASHRAE's formula.
+  1.3 kJ/kg of ASHRAE's formula. What that does to the chiller's load is bounded below.
 - Air is counted in steps of 0.1 °C and 0.001 g/kg. The ASHRAE envelopes and the handbook's values
   in the tests were written from memory, so check the limits against your own copy.
 
@@ -45,39 +46,85 @@ SPEC.md leaves these open, so they were decided here.
 The proofs are about that model, for every design and weather that can be entered.
 rules/setting.stet says what the equipment can do, apart from the code that searches.
 
-**Every weather gets exactly one mode, or is marked unreachable.** It's proved that just one mode
-describes the setting that's chosen, and that the setting meets the limits within the chiller's
-capacity. It's also proved that weather is unreachable only if no setting would do, where the
-dampers move in steps of 0.1% while the chiller runs. The reason that's given is only tested.
+**Every weather gets exactly one mode, or is marked unreachable.** It's proved that every weather
+gets an answer, that just one mode describes the setting that's chosen, and that the setting meets
+the limits within the chiller's capacity. It's also proved that weather is unreachable only if no
+setting would do, where the dampers move in steps of 0.1% while the chiller runs.
+
+**The reason that's given for unreachable weather is true.** Each of these is proved. That the page
+prints the right sentence for each is tested.
+
+| Reason | What's proved |
+|-|-|
+| The limits conflict | No air meets them. |
+| Too cold | Every supply that needs no drying would need heating. With no minimum on outside air, the chiller could stay off. |
+| Too dry | Some outside air has to come in, it's drier than any air within the limits, and there's no evaporator. |
+| Too humid | Every supply that the plant could aim for needs drying. With no minimum on outside air, a large enough chiller would do. The page also suggests a colder coil, which isn't always enough. |
+| The coil is too warm | A coil at 1 °C would do, with a large enough chiller, or else no air within the limits is warmer than this coil. |
+| The chiller is too small | The load that's named is over its capacity, would be enough, and is the least that would. |
+
+**The chart shows each weather in its own mode.** The chart is drawn in 350 rows. Along the middle
+of each, it's proved that every tenth of a degree under the saturation curve is in the zone of the
+mode that it would get if it were entered, and in no other zone. A zone's button is proved to pick
+weather of that zone. A whole row takes the colors of its middle, so a zone that's less than a row
+high, which is 0.08 g/kg on the usual chart, may not show. That the rows fill the plot, and are
+painted once each in the right colors, is only tested, on generated designs and scales.
 
 **Air is never shown holding more water than saturation allows, and any excess appears as
 condensation.** It's proved that no stage, no point on the lines between stages and no dot of the
-year is past saturation. It's proved that the outdoor water past saturation is counted as
-condensed, that each stage accounts for all the water that reaches it, and that the last stage is
-within the limits. The values at the stages in between, and that each takes in what the one before
-let out, are only tested.
+year is past saturation, and that outdoor water past saturation is counted as condensed. From there
+on, these are proved, to the nearest 0.1 °C and 0.001 g/kg:
+
+- The return air is the supply, warmer by the rise. The mixed air has the warmth and the water of
+  the dampers' shares of outside and return air.
+- The evaporator and the coil each take in what the stage before let out. The evaporator keeps the
+  air's heat, the coil adds neither warmth nor water, and the last stage is within the limits.
+- No stage inside the air handler has to be clipped to saturation. Water is added only by the
+  evaporator, and leaves only at the intake or the coil.
 
 **Chilling is chosen only when mixing and evaporation can't meet the limits.** It's proved that the
 chiller is off whenever any supply air and any blend of the dampers would do without it. When it's
 on, no other setting, in steps of 0.1%, would give it less to do.
 
+**No water is used where mixing alone would do.** That's proved, and so is that the supply is then
+the coolest that would work.
+
+**The figures are those of the stages.** It's proved that the liters evaporated and condensed are
+the stages' change in moisture times the flow of air, and that the chiller's load is the coil's drop
+in enthalpy times that flow, to within how the stages are rounded. The damper's position and the
+liters of fog are proved too. Each hour of the year is proved to have the figures that its weather
+would be shown with. The year's hours, water, chilling and peak are proved to come from those, in
+all and for each mode.
+
+**The chiller's load is near what ASHRAE's formula gives** for the same mixed air, supply and flow
+of air. With the usual inputs, which have 1,000 kW of servers, it's proved for every weather to be
+at most 30 kW under and 101 kW over. Where the page says that the chillers can stay off, ASHRAE's
+formula leaves at most 8 kW. A survey finds 13 kW under to 96 kW over, with the most in dry air at
+60 °C. For any design whose mixed air has up to 28 g/kg, the error is proved to be within 3.4% of
+the cooling plus 3.4% of the heat in the water that evaporates or condenses, besides rounding. These
+bounds are for the setting that the page chose. ASHRAE's formula might choose a neighboring mode
+near a zone's edge, and nothing bounds how far that moves an edge or the water use.
+
+The proofs rely on the saturation curve rising, and on its getting steeper above freezing. The build
+makes a table of that curve, and stops if any entry is out of shape.
+
 These are only tested:
 
 - The formulas for saturation and enthalpy, which the claims share with the code, and those for
   humidity, dew point and wet bulb.
-- The figures in liters, kilowatts and airflow, the units, the year's totals, and reading links and
-  EPW files. The EPW files in the tests are generated, and no published one was to hand.
+- The airflow in cubic meters, the evaporator's effectiveness, the figures per kilowatt-hour, the
+  units, and reading links and EPW files. The EPW files in the tests are generated, and no published
+  one was to hand.
 - All that's drawn. Page tests read back the figures, the tables, the chart, the diagram and the
   calendar.
-- The chart's colors. They come from the proved decision, in 350 rows that are tried every 2 °C and
-  searched to 0.1 °C where the mode changes. So a sliver that's under 2 °C wide, with the same color
-  on both sides, can be missed. The answer for the weather that's entered doesn't depend on them.
 
 ## The code
 
 In site/src, rules/ has the physics and the decision, with no page in it. Start at
-rules/control.stet. chart/ has the chart's geometry, year/ the hourly weather, and views/ the
-markup, with a style sheet beside each file. state.stet holds the inputs.
+rules/control.stet. rules/sweep.stet finds the same modes for a whole row of the chart at once, so a
+change to the decision needs one there too, and the proof fails until it has it. chart/ has the
+chart's geometry, year/ the hourly weather, and views/ the markup, with a style sheet beside each
+file. state.stet holds the inputs.
 
 The page uses Stet's look, icons, data_table, range_slider, toasts and uploads' file button. It
 leaves extra/zoomable, since a drag on the chart moves the weather and the scales grow by
