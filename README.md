@@ -37,7 +37,7 @@ SPEC.md leaves these open, so they were decided here.
   One reason is given, even if several hold.
 - Saturation follows ASHRAE's equations, over ice below freezing. Enthalpy is linear, at 1.025 kJ/kg
   for a degree and 2.5 kJ for a gram of water. From −10 to 45 °C and up to 25 g/kg, that's within
-  1.3 kJ/kg of ASHRAE's formula. What that does to the chiller's load is bounded below.
+  1.3 kJ/kg of ASHRAE's formula. The next section says what that does to the chiller's load.
 - Air is counted in steps of 0.1 °C and 0.001 g/kg. The ASHRAE envelopes and the handbook's values
   in the tests were written from memory, so check the limits against your own copy.
 
@@ -122,9 +122,9 @@ These are only tested:
 
 In site/src, rules/ has the physics and the decision, with no page in it. Start at
 rules/control.stet. rules/sweep.stet finds the same modes for a whole row of the chart at once, so a
-change to the decision needs one there too, and the proof fails until it has it. chart/ has the
-chart's geometry, year/ the hourly weather, and views/ the markup, with a style sheet beside each
-file. state.stet holds the inputs.
+change to which mode is chosen has to be made there too, or the proof fails. chart/ has the chart's
+geometry, year/ the hourly weather, and views/ the markup, with a style sheet beside each file.
+state.stet holds the inputs.
 
 The page uses Stet's look, icons, data_table, range_slider, toasts and uploads' file button. It
 leaves extra/zoomable, since a drag on the chart moves the weather and the scales grow by
