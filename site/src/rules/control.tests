@@ -56,6 +56,18 @@ test "air that's damper than some of the limits isn't called too dry" {
     == :unreachable(:too_humid)
 }
 
+test "a coil that can get colder still dries whatever it could before" {
+  // For this supply, a coil dries the most for each degree of cooling at about 11 °C.
+  design = Design {
+    limits: Guideline.a2.limits(),
+    least_outside_air: 500,
+    chiller_capacity: 2000,
+    coldest_coil: each(110, 70, 10),
+  }
+
+  expect decide_for(280, 24_000, design).mode() == some(:recirculation)
+}
+
 test "a room that can be sealed needs no water, even in dry weather" {
   sealed_room = Design { has_evaporator: false, least_outside_air: 0 }
   expect decide_for(200, 2000, sealed_room).mode() == some(:recirculation)
