@@ -30,7 +30,8 @@ SPEC.md leaves these open, so they were decided here.
   chosen to save water, though it isn't always the very least.
 - A damper's position is its share of the airflow. The evaporator can reach any air within the
   limits, and the page shows the effectiveness that this takes.
-- A coil pulls air toward saturation at its own temperature, so it dries only as it cools.
+- A coil pulls air toward saturation at its own temperature, so it dries only as it cools. It can
+  run at its coldest or any warmer, and dries at whichever takes out the most water for a degree.
 - Outdoor water past saturation is fog, which drains at the intake.
 - Weather is unreachable if the chiller is too small, the coil is too warm, the least outside air is
   too cold or too humid, the air is too dry with no evaporator, or the limits contradict each other.
@@ -85,6 +86,10 @@ on, these are proved, to the nearest 0.1 °C and 0.001 g/kg:
 **Chilling is chosen only when mixing and evaporation can't meet the limits.** It's proved that the
 chiller is off whenever any supply air and any blend of the dampers would do without it. When it's
 on, no other setting, in steps of 0.1%, would give it less to do.
+
+**A better plant never gets a worse answer.** It's proved that a colder coil, a larger chiller, an
+evaporator, a lower minimum of outside air or wider limits never make weather unreachable, and never
+add to the load.
 
 **No water is used where mixing alone would do.** That's proved, and so is that the supply is then
 the coolest that would work.

@@ -74,7 +74,7 @@ pub fn best_supply(band: Band, plant: Plant, outdoor_moisture: Moisture) -> Air 
 pub fn widest_opening(plant: Plant, outside: Air, supply: Air) -> Int {
   excess = outside.moisture - supply.moisture
   if excess == 0 or (excess < 0 and plant.design.has_evaporator) { return 1000 }
-  coil = plant.coil_surface
+  coil = plant.coil_surface(supply.temperature)
   if excess < 0 or supply.moisture <= coil.moisture { return 0 }
 
   // A coil dries the air only as it cools it. With the outside damper shut, all that cooling is

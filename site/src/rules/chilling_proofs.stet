@@ -1,9 +1,10 @@
 part of chilling
 
 // Why trying one setting in each band is enough to find the best of them all.
-import ./air { heat_per_tenth_degree }
-import ./plant { is_band_of }
-import ./setting { coil_can_dry, runs_free, surplus_warmth, surplus_water }
+import ./air { heat_per_tenth_degree, saturated }
+import ./coil { dries_as_well, is_best_surface }
+import ./plant { Design, is_band_of }
+import ./setting { coil_can_dry, runs_free, surface_can_dry, surplus_warmth, surplus_water }
 
 spec fn has_right_moisture(plant: Plant, outside: Air, setting: Setting) -> Bool {
   water = surplus_water(outside, setting)
@@ -28,17 +29,19 @@ pub proof fn band_is_searched(band: Band, plant: Plant, outside: Air) {
     beats(band, plant, outside, other)
   }
 
-  if find_in(band, plant, outside) is some(found) { opening_is_exact(plant, outside, found) }
+  if find_in(band, plant, outside) is some(found) { opening_is_exact(band, plant, outside, found) }
 }
 
 // An opening gives the right moisture just when it's no wider than the widest.
-proof fn opening_is_exact(plant: Plant, outside: Air, setting: Setting) {
+proof fn opening_is_exact(band: Band, plant: Plant, outside: Air, setting: Setting) {
+  require is_band_of(band, plant) and setting.supply == best_supply(band, plant, outside.moisture)
   require setting.blend.total() == 1000
   require setting.supply.temperature > plant.design.coldest_coil
   claim has_right_moisture(plant, outside, setting)
     == (setting.blend.outside <= widest_opening(plant, outside, setting.supply))
 
-  (opening, supply, coil) = (setting.blend.outside, setting.supply, plant.coil_surface)
+  (opening, supply) = (setting.blend.outside, setting.supply)
+  coil = plant.coil_surface(supply.temperature)
   excess = outside.moisture - supply.moisture
   pull = supply.moisture - coil.moisture
   drop = supply.temperature + plant.design.rise - outside.temperature
@@ -48,11 +51,43 @@ proof fn opening_is_exact(plant: Plant, outside: Air, setting: Setting) {
 
   // So is the cooling to do it with.
   prove surplus_warmth(plant.design, outside, setting) == 1000 * plant.design.rise - opening * drop
+  if excess > 0 and opening > 0 { best_surface_is_enough(coil, plant.design, outside, setting) }
   if excess > 0 and pull > 0 {
     demand = excess * (supply.temperature - coil.temperature) + drop * pull
     spare = plant.design.rise * pull
-    prove coil_can_dry(plant.design, outside, setting) == (opening * demand <= 1000 * spare)
+    prove surface_can_dry(coil, plant.design, outside, setting)
+      == (opening * demand <= 1000 * spare)
     if demand <= spare { prove opening * demand <= 1000 * spare }
+  }
+}
+
+// If any surface can dry the air, the best one can.
+proof fn best_surface_is_enough(best: Air, design: Design, outside: Air, setting: Setting) {
+  require is_best_surface(best, setting.supply, design.coldest_coil, design.pressure)
+  require surplus_water(outside, setting) > 0
+  claim coil_can_dry(design, outside, setting) == surface_can_dry(best, design, outside, setting)
+
+  prove every temperature in design.coldest_coil..setting.supply.temperature {
+    if surface_can_dry(saturated(temperature, design.pressure), design, outside, setting) {
+      surface_can_dry(best, design, outside, setting)
+    }
+  } by {
+    (supply, other) = (setting.supply, saturated(temperature, design.pressure))
+    prove dries_as_well(best, other, supply)
+    steeper_dries_too(
+      surplus_water(outside, setting),
+      surplus_warmth(design, outside, setting),
+      (supply.moisture - other.moisture, supply.temperature - other.temperature),
+      (supply.moisture - best.moisture, supply.temperature - best.temperature),
+    )
+  }
+}
+
+// Each slope is some water over some degrees.
+proof fn steeper_dries_too(water: Int, warmth: Int, shallow: (Int, Int), steep: (Int, Int)) {
+  require water > 0 and shallow.1 > 0 and steep.1 > 0 and steep.0 * shallow.1 >= shallow.0 * steep.1
+  claim if shallow.0 > 0 and water * shallow.1 <= warmth * shallow.0 {
+    steep.0 > 0 and water * steep.1 <= warmth * steep.0
   }
 }
 
@@ -70,13 +105,14 @@ proof fn drying_cools(plant: Plant, outside: Air, setting: Setting) {
 }
 
 // So air that's being dried always needs the chiller.
-pub proof fn drying_takes_chilling(plant: Plant, outside: Air, setting: Setting) {
+pub proof fn drying_takes_chilling(band: Band, plant: Plant, outside: Air, setting: Setting) {
+  require is_band_of(band, plant) and setting.supply == best_supply(band, plant, outside.moisture)
   require setting.blend.total() == 1000 and setting.supply.temperature > plant.design.coldest_coil
   require 0 < setting.blend.outside <= widest_opening(plant, outside, setting.supply)
   require setting.supply.moisture < outside.moisture
   claim setting.chilling(plant.design, outside) > 0
 
-  opening_is_exact(plant, outside, setting)
+  opening_is_exact(band, plant, outside, setting)
   drying_cools(plant, outside, setting)
 }
 
@@ -136,7 +172,7 @@ proof fn beats(band: Band, plant: Plant, outside: Air, other: Setting) {
     supply = best_supply(band, plant, outside.moisture)
     moved = Setting { blend: other.blend, supply }
     best_supply_is_no_worse(band, plant, outside, other)
-    opening_is_exact(plant, outside, moved)
+    opening_is_exact(band, plant, outside, moved)
     widest = widest_opening(plant, outside, supply)
     prove design.least_outside_air <= other.blend.outside <= widest <= 1000
     saving = supply.enthalpy() + design.heat_gain() - outside.enthalpy()
@@ -146,7 +182,7 @@ proof fn beats(band: Band, plant: Plant, outside: Air, other: Setting) {
     prove surplus_heat(design, outside, moved)
       == 1000 * design.heat_gain() - other.blend.outside * saving
     prove opening * saving >= other.blend.outside * saving
-    opening_is_exact(plant, outside, chosen)
+    opening_is_exact(band, plant, outside, chosen)
     drying_cools(plant, outside, chosen)
     prove surplus_water(outside, chosen) == opening * (outside.moisture - supply.moisture)
     if surplus_heat(design, outside, chosen) <= 0 { free_between(band, plant, outside, other) }

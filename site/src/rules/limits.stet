@@ -57,6 +57,8 @@ pub fn Band.holds(self, supply: Air) -> Bool {
   supply.temperature == @temperature and @driest <= supply.moisture <= @dampest
 }
 
+pub fn Band.dampest_air(self) -> Air { Air { temperature: @temperature, moisture: @dampest } }
+
 // Each band is warmer than those before it, and neither of its ends is drier.
 pub spec fn are_in_order(bands: [Band]) -> Bool {
   every later in 0..bands.size {

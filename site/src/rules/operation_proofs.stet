@@ -1,8 +1,10 @@
 part of operation
 
 // Why the air inside the air handler never reaches saturation, so that no stage has to be clipped.
-import ./air { Temperature, line_stays_unsaturated, more_humid_holds_more, warmer_holds_more }
-import ./setting { coil_can_dry, surplus_warmth }
+import ./air {
+  Temperature, line_stays_unsaturated, more_humid_holds_more, saturated, warmer_holds_more,
+}
+import ./setting { surface_can_dry, surplus_warmth }
 
 proof fn no_stage_is_clipped(design: Design, outside: Air, setting: Setting) {
   spec (supply, pressure) = (setting.supply, design.pressure)
@@ -23,18 +25,25 @@ proof fn no_stage_is_clipped(design: Design, outside: Air, setting: Setting) {
   (warmer, damper) = (mixture.temperature - supply.temperature, mixture.moisture - supply.moisture)
   if damper > 0 {
     // The coil can dry the mixture, so that's under the line from the coil through the supply.
-    coil = design.coil_surface()
-    rounding_keeps_slope(
-      surplus_water(outside, setting),
-      surplus_warmth(design, outside, setting),
-      setting.blend.total(),
-      damper,
-      warmer,
-      supply.moisture - coil.moisture,
-      supply.temperature - coil.temperature,
-    )
     more_humid_holds_more(supply.temperature, design.limits.highest_humidity, 950, pressure)
-    line_stays_unsaturated(coil.temperature, supply, mixture, pressure)
+    prove every temperature in design.coldest_coil..supply.temperature {
+      not surface_can_dry(saturated(temperature, pressure), design, outside, setting)
+        or mixture.moisture <= saturation(mixture.temperature, pressure)
+    } by {
+      coil = saturated(temperature, pressure)
+      if surface_can_dry(coil, design, outside, setting) {
+        rounding_keeps_slope(
+          surplus_water(outside, setting),
+          surplus_warmth(design, outside, setting),
+          setting.blend.total(),
+          damper,
+          warmer,
+          supply.moisture - coil.moisture,
+          supply.temperature - coil.temperature,
+        )
+        line_stays_unsaturated(temperature, supply, mixture, pressure)
+      }
+    }
   }
 }
 

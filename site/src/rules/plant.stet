@@ -1,5 +1,6 @@
 // The server room and the equipment that cools it.
 import ./air { Air, Pressure, Temperature, heat_per_tenth_degree, saturated, sea_level }
+import ./coil { best_surface, is_best_surface }
 import ./limits { Band, Guideline, Limits, are_in_order }
 
 pub type ServerHeat = Int where 1 <= it <= 500_000
@@ -33,16 +34,15 @@ pub fn Design.return_air(self, supply: Air) -> Air {
   Air { ..supply, temperature: supply.temperature + @rise }
 }
 
-// The air that touches the coil, when that's as cold as it gets.
-pub fn Design.coil_surface(self) -> Air { saturated(@coldest_coil, @pressure) }
-
 // A design, with the parts that are slow to work out. A chart asks it about thousands of weathers.
 pub type Plant {
   pub readonly design: Design,
   pub readonly bands: List<Band>,
-  pub readonly coil_surface: Air,
+  // There's one for each tenth of a degree, from -60 °C.
+  coil_surfaces: List<Air>,
 }
-  claim @coil_surface == @design.coil_surface()
+  claim @coil_surfaces.size == 1301
+  claim every band in @bands { suits(@coil_surfaces[band.temperature + 600], band, @design) }
   claim are_in_order(@bands)
   claim every band in @bands { band.driest <= band.dampest }
   claim every supply: Air {
@@ -54,12 +54,36 @@ pub fn Plant.new(design: Design) -> Plant {
   claim terminates
   claim result.design == design
 
-  Plant { design, bands: design.limits.bands(design.pressure), coil_surface: design.coil_surface() }
+  bands = design.limits.bands(design.pressure)
+  var coil_surfaces = List.filled(1301, saturated(design.coldest_coil, design.pressure))
+  for at, band in bands {
+    invariant coil_surfaces.size == 1301
+    invariant every done in bands[..at] {
+      suits(coil_surfaces[done.temperature + 600], done, design)
+    }
+
+    if band.temperature <= design.coldest_coil { continue }
+    coil_surfaces[band.temperature + 600] =
+      best_surface(band.dampest_air(), design.coldest_coil, design.pressure)
+  }
+
+  Plant { design, bands, coil_surfaces }
 }
 
-// The limits allow all the air in this band, and there is some.
+// The air that touches the coil while it dries to a supply of this temperature.
+pub fn Plant.coil_surface(self, supplied: Temperature) -> Air { @coil_surfaces[supplied + 600] }
+
+// Air is only ever dried as far as the damp end of a band.
+spec fn suits(surface: Air, band: Band, design: Design) -> Bool {
+  band.temperature <= design.coldest_coil
+    or is_best_surface(surface, band.dampest_air(), design.coldest_coil, design.pressure)
+}
+
+// The limits allow all the air in this band, there is some, and the plant knows its best coil.
 pub spec fn is_band_of(band: Band, plant: Plant) -> Bool {
-  band.driest <= band.dampest and every supply: Air {
-    if band.holds(supply) { plant.design.limits.allow(supply, plant.design.pressure) }
-  }
+  band.driest <= band.dampest
+    and suits(plant.coil_surface(band.temperature), band, plant.design)
+    and every supply: Air {
+      if band.holds(supply) { plant.design.limits.allow(supply, plant.design.pressure) }
+    }
 }

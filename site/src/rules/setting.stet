@@ -2,7 +2,7 @@
 //
 // The room is in a steady state, so the return air is whatever was supplied, plus the servers'
 // heat. Choosing the supply air and the dampers therefore fixes everything else.
-import ./air { Air }
+import ./air { Air, saturated }
 import ./plant { Design }
 import ./rounding { rounded_quotient }
 
@@ -105,10 +105,17 @@ pub spec fn has_free_cooling(design: Design, outside: Air) -> Bool {
   any setting: Setting { runs_free(design, outside, setting) }
 }
 
+// The coil can be run at its coldest, or at any warmer temperature.
+pub spec fn coil_can_dry(design: Design, outside: Air, setting: Setting) -> Bool {
+  any temperature in design.coldest_coil..setting.supply.temperature {
+    surface_can_dry(saturated(temperature, design.pressure), design, outside, setting)
+  }
+}
+
 // A coil pulls the air straight toward the saturated air on its surface, so it can only take out so
 // much water for each degree that it cools.
-pub spec fn coil_can_dry(design: Design, outside: Air, setting: Setting) -> Bool {
-  (supply, coil) = (setting.supply, design.coil_surface())
+pub spec fn surface_can_dry(coil: Air, design: Design, outside: Air, setting: Setting) -> Bool {
+  supply = setting.supply
   supply.moisture > coil.moisture
     and surplus_water(outside, setting) * (supply.temperature - coil.temperature)
       <= surplus_warmth(design, outside, setting) * (supply.moisture - coil.moisture)

@@ -167,7 +167,8 @@ fn recirculated_span(supply: Air, plant: Plant, moisture: Moisture) -> Span? {
 fn least_to_open(opening: Int, supply: Air, plant: Plant, moisture: Moisture) -> Int? {
   require 1 <= opening <= 1000
 
-  (excess, coil, rise) = (moisture - supply.moisture, plant.coil_surface, plant.design.rise)
+  (excess, coil, rise) =
+    (moisture - supply.moisture, plant.coil_surface(supply.temperature), plant.design.rise)
   if excess == 0 or (excess < 0 and plant.design.has_evaporator) { return -boundless }
   pull = supply.moisture - coil.moisture
   if excess < 0 or pull <= 0 { return none }

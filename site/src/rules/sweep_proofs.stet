@@ -64,7 +64,8 @@ proof fn opens_from_least(opening: Int, plant: Plant, outside: Air, supply: Air)
     == (least_to_open(opening, supply, plant, outside.moisture) is some(least)
       and least <= outside.enthalpy())
 
-  (excess, coil, rise) = (outside.moisture - supply.moisture, plant.coil_surface, plant.design.rise)
+  (excess, coil, rise) =
+    (outside.moisture - supply.moisture, plant.coil_surface(supply.temperature), plant.design.rise)
   pull = supply.moisture - coil.moisture
   if excess > 0 and pull > 0 {
     drop = supply.temperature + rise - outside.temperature
@@ -207,9 +208,14 @@ proof fn chilled_ways_match(band: Band, plant: Plant, outside: Air) {
 
     setting = Setting { blend: Blend.per_thousand(opening), supply }
     capacity_is_exact(setting, design, outside)
+    prove setting.chilling(design, outside) == 1000 * gain - opening * saving
+    prove (opening * saving > 0) == (opening > 0 and saving > 0)
+    prove saving <= 0 or opening * saving <= 1000 * saving
+    prove saving <= 0
+      or fits_with(outside, outside, band, plant) == fits_chiller(design, outside, setting)
     if supply.moisture < outside.moisture
         and 0 < opening <= widest_opening(plant, outside, supply) {
-      drying_takes_chilling(plant, outside, setting)
+      drying_takes_chilling(band, plant, outside, setting)
     }
 
     if design.least_outside_air > 0 {

@@ -17,7 +17,8 @@ pub view Assumptions() {
         "Check that your evaporator is as effective as the diagram asks."
       </Assumption>
       <Assumption name="A coil dries only as it cools">
-        "It pulls the air toward saturation at its own temperature, and there's no heater. "
+        "It pulls the air toward saturation at its own temperature, which is whichever dries best, down to "
+        "the coldest that you give. There's no heater. "
         "Its load is the heat that it removes, and not the electricity that it uses."
       </Assumption>
       <Assumption name="Enthalpy is linear">
