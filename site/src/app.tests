@@ -142,6 +142,22 @@ test "humid air is blamed only while keeping it out would help" {
   expect explanation(tab) == "The coil isn't cold enough to bring the air within the limits."
 }
 
+test "a colder coil isn't advised where it wouldn't help" {
+  tab = open_tab("/")
+  set_weather(tab, "25", "19.6")
+  enter(tab, "Least outside air", "30")
+  enter(tab, "Coldest coil", each("7", "1"))
+  expect explanation(tab) == "The coil can't dry this much humid air. Try less outside air."
+}
+
+test "wider limits aren't advised where none would be wide enough" {
+  tab = open_tab("/")
+  set_weather(tab, "-20", "0.5")
+  enter(tab, "Least outside air", "50")
+  expect explanation(tab)
+    == "Even the least outside air cools the room too much. Try less outside air."
+}
+
 test "the page fits each screen, and the chart stays put whatever the verdict says" {
   set_time_limit(120s)
   tab = open_tab("/")
