@@ -2,6 +2,7 @@
 import ../rules/obstacle { Obstacle }
 import ../rules/figures { Figures }
 import ../rules/mode { Mode, zone_name }
+import ../rules/remedy { remedies_for }
 import ../rules/units { format_amount }
 import ../state
 
@@ -18,7 +19,7 @@ pub view Verdict() {
         }
         :unreachable(obstacle) => {
           <h2>"Unreachable"</h2>
-          <p>{explain_obstacle(obstacle)}</p>
+          <p>"{explain_obstacle(obstacle)}{advise(obstacle)}"</p>
         }
       }
     </div>
@@ -71,17 +72,20 @@ table explain_mode(mode: Mode) -> Str {
 
 fn explain_obstacle(obstacle: Obstacle) -> Text {
   match obstacle {
-    :limits_conflict =>
-      "No air meets all of these limits at once. Widen the dew point or the humidity."
-    :too_cold =>
-      "Even the least outside air cools the room too much. Lower that minimum, or widen the limits."
+    :limits_conflict => "No air meets all of these limits at once."
+    :too_cold => "Even the least outside air cools the room too much."
     :too_dry => "The air is too dry for the limits, and the evaporator is off."
-    :too_humid =>
-      "The coil can't dry this much humid air. Make it colder, or let in less outside air."
+    :too_humid => "The coil can't dry this much humid air."
     :coil_too_warm => "The coil isn't cold enough to bring the air within the limits."
     :chiller_too_small(needed) => {
       power = state.unit(:power)
       "This takes {power.reading(needed)} of chilling, and the chiller's capacity is {power.reading(state.design.chiller_capacity)}."
     }
   }
+}
+
+fn advise(obstacle: Obstacle) -> Text {
+  remedies = remedies_for(obstacle, state.design, state.operation.outside.air)
+  if remedies.is_empty() { return "" }
+  " Try {remedies.map(remedy => remedy.label).join(" or ")}."
 }
