@@ -60,9 +60,13 @@ prints the right sentence for each is tested.
 | The limits conflict | No air meets them. |
 | Too cold | Every supply that needs no drying would need heating. With no minimum on outside air, the chiller could stay off. |
 | Too dry | Some outside air has to come in, it's drier than any air within the limits, and there's no evaporator. |
-| Too humid | Every supply that the plant could aim for needs drying. With no minimum on outside air, a large enough chiller would do. The page also suggests a colder coil, which isn't always enough. |
+| Too humid | Every supply that the plant could aim for needs drying. With no minimum on outside air, a large enough chiller would do. |
 | The coil is too warm | A coil at 1 °C would do, with a large enough chiller, or else no air within the limits is warmer than this coil. |
 | The chiller is too small | The load that's named is over its capacity, would be enough, and is the least that would. |
+
+**The advice works.** For air that's too cold or too humid, and for limits that conflict, the page
+suggests what to change. It tries each change first, with the dials turned as far as they go, and
+it's proved that each one that's suggested then has a setting within the limits and the capacity.
 
 **The chart shows each weather in its own mode.** The chart is drawn in 350 rows. Along the middle
 of each, it's proved that every tenth of a degree under the saturation curve is in the zone of the

@@ -107,8 +107,12 @@ test "a guideline sets the limits, and the fields and sliders keep in step" {
 
 test "limits that contradict each other are explained" {
   tab = open_tab("/")
+  set_weather(tab, "6", "1")
   enter(tab, "Highest humidity", "10")
-  expect tab.has_text(css(".answer"), "No air meets all of these limits at once.")
+  expect explanation(tab)
+    == "No air meets all of these limits at once. Try a wider dew point or a wider humidity."
+  enter(tab, "Highest humidity", "0")
+  expect explanation(tab) == "No air meets all of these limits at once. Try a wider humidity."
 }
 
 fn explanation(tab: BrowserTab) -> Text { tab.texts(css(".answer p")).join("") }
@@ -135,7 +139,11 @@ test "humid air is blamed only while keeping it out would help" {
   tab = open_tab("/")
   set_weather(tab, "25", "15")
   enter(tab, "Coldest coil", "20")
-  expect explanation(tab).starts_with("The coil can't dry this much humid air.")
+  expect explanation(tab)
+    == "The coil can't dry this much humid air. Try a colder coil or less outside air."
+  enter(tab, "Chiller capacity", "0")
+  expect explanation(tab) == "The coil can't dry this much humid air."
+  enter(tab, "Chiller capacity", "1200")
   enter(tab, "Least outside air", "0")
   expect verdict(tab) == "Chillers on: Recirculate and chill."
   enter(tab, "Highest temperature", "19")
@@ -156,6 +164,10 @@ test "wider limits aren't advised where none would be wide enough" {
   enter(tab, "Least outside air", "50")
   expect explanation(tab)
     == "Even the least outside air cools the room too much. Try less outside air."
+
+  // Half and half, the supply is 12 degrees above the weather, and the limits can go down to 5 °C.
+  enter(tab, "Temperature", "-6")
+  expect explanation(tab).ends_with("Try less outside air or wider limits.")
 }
 
 test "the page fits each screen, and the chart stays put whatever the verdict says" {

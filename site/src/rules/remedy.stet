@@ -11,8 +11,8 @@ pub table Remedy   | label: Str {
   colder_coil      | "a colder coil"
   less_outside_air | "less outside air"
   wider_limits     | "wider limits"
-  wider_dew_point  | "a wider range of dew point"
-  wider_humidity   | "a wider range of humidity"
+  wider_dew_point  | "a wider dew point"
+  wider_humidity   | "a wider humidity"
 }
 
 // Those that bear on the obstacle, and are enough by themselves.
@@ -28,7 +28,9 @@ pub fn remedies_for(obstacle: Obstacle, design: Design, outside: Air) -> List<Re
     }
   }
 
-  Remedy.all.filter(remedy => remedy.bears_on(obstacle))
+  Remedy.all.filter(remedy => {
+    remedy.bears_on(obstacle) and decide(Plant(remedy.applied_to(design)), outside) is :runs(_, _)
+  })
 }
 
 // The other reasons say for themselves what's lacking.
