@@ -87,6 +87,18 @@ test "each zone's button gives weather of that zone" {
   }
 }
 
+test "so it does where the chart goes past the hottest weather that can be entered" {
+  tab = open_tab("/")
+  tab.type("Guideline", "ASHRAE allowable, class A4")
+  enter(tab, "Rise across servers", "16")
+  tab.click("Evaporator")
+  expect tab.texts(css(".tick.across")).last() == "70"
+  for name in tab.texts(css("figcaption button:enabled")) {
+    tab.click(css("figcaption button", text: name))
+    expect tab.texts(css("figcaption [aria-pressed=true]")) == [name]
+  }
+}
+
 test "the zones follow the design" {
   tab = open_tab("/")
   tab.click("Evaporator")
