@@ -2,8 +2,10 @@
 import ../rules/air { Air, Moisture, Pressure, Temperature, saturation, warmer_holds_more }
 import ../rules/control { decide }
 import ../rules/mode { Mode, all_zones }
+import ../rules/operation { operate }
 import ../rules/plant { Plant }
 import ../rules/sweep { modes_along }
+import ../rules/weather { Weather }
 import ./frame { Frame }
 
 const row_count = 350
@@ -12,7 +14,7 @@ const row_count = 350
 pub data Run { mode: Mode?, moisture: Moisture, from: Temperature, to: Temperature }
 
 // The runs of one mode. `example` is a weather in the thick of them.
-pub data Zone { mode: Mode?, runs: List<Run>, example: Air }
+pub data Zone { mode: Mode?, runs: List<Run>, example: Weather }
 
 // There's a zone for each mode that's on the chart, in order, and then one for unreachable weather.
 pub fn map_zones(plant: Plant, frame: Frame) -> List<Zone> {
@@ -40,7 +42,8 @@ pub fn map_zones(plant: Plant, frame: Frame) -> List<Zone> {
 
   // The weather that a zone's button tries is one of its own.
   claim every zone in result {
-    can_exist(zone.example, plant) and decide(plant, zone.example).mode() == zone.mode
+    operation = operate(plant, zone.example)
+    operation.outcome.mode() == zone.mode and operation.outside.condensed() == 0
   }
 
   var runs = List<Run>()
@@ -68,7 +71,7 @@ fn group_by_mode(runs: [Run]) -> List<Zone> {
 
   claim every zone in result {
     (every run in zone.runs { run.mode == zone.mode and runs.has(run) })
-      and any run in zone.runs { run.holds(zone.example) }
+      and any run in zone.runs { run.holds_weather(zone.example) }
   }
 
   claim have_distinct_modes(result)
@@ -85,7 +88,8 @@ fn group_by_mode(runs: [Run]) -> List<Zone> {
       and every zone in zones { all_zones()[..at].has(zone.mode) }
 
     own = runs.filter(run => run.mode == mode)
-    example = middle_of(own) else continue
+    air = middle_of(own) else continue
+    example = Weather { temperature: air.temperature, humidity: :moisture(air.moisture) }
     zones.push(Zone { mode, runs: own, example })
   }
 
@@ -189,6 +193,10 @@ pub fn Zone.path(self, frame: Frame, plant: Plant) -> Text {
 
 spec fn Run.holds(self, air: Air) -> Bool {
   air.moisture == @moisture and @from <= air.temperature <= @to
+}
+
+spec fn Run.holds_weather(self, weather: Weather) -> Bool {
+  weather.humidity == :moisture(@moisture) and @from <= weather.temperature <= @to
 }
 
 spec fn can_exist(air: Air, plant: Plant) -> Bool {

@@ -1,6 +1,5 @@
 import ../rules/limits { Guideline }
 import ../rules/plant { Design }
-import ../rules/weather { Weather }
 import ./frame { frame_for }
 
 const designs = [
@@ -63,7 +62,9 @@ test "the usual design has every zone, and each zone's example is in it" {
   plant = Plant(Design {})
   zones = map_zones(plant, Frame {})
   expect zones.size == Mode.all.size + 1
-  for zone in zones { expect decide(plant, zone.example).mode() == zone.mode }
+  for zone in zones {
+    expect operate(plant, zone.example).outcome.mode() == zone.mode
+  }
 }
 
 data Rectangle { mode: Mode?, left: F64, right: F64, top: F64, bottom: F64 }

@@ -25,7 +25,7 @@ view LegendGroup(title: Str, zones: [Zone]) {
         class="plain"
         data-mode={zone_name(zone.mode)}
         aria-pressed={zone.mode == state.operation.outcome.mode()}
-        on.click={state.set_air(zone.example)}
+        on.click={state.set_weather(zone.example)}
       >
         {zone_label(zone.mode)}
       </button>
