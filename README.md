@@ -71,7 +71,8 @@ it's proved that each one that's suggested then has a setting within the limits 
 **The chart shows each weather in its own mode.** The chart is drawn in 350 rows. Along the middle
 of each, it's proved that every tenth of a degree under the saturation curve is in the zone of the
 mode that it would get if it were entered, and in no other zone. A zone's button is proved to pick
-weather of that zone. A whole row takes the colors of its middle, so a zone that's less than a row
+weather of that zone, unless all of it is too hot to be entered, and then the button is off.
+A whole row takes the colors of its middle, so a zone that's less than a row
 high, which is 0.08 g/kg on the usual chart, may not show. That the rows fill the plot, and are
 painted once each in the right colors, is only tested, on generated designs and scales.
 

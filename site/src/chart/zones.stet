@@ -4,6 +4,7 @@ import ../rules/control { decide }
 import ../rules/mode { Mode, all_zones }
 import ../rules/operation { operate }
 import ../rules/plant { Plant }
+import ../rules/scenario { Dial }
 import ../rules/sweep { modes_along }
 import ../rules/weather { Weather }
 import ./frame { Frame }
@@ -13,8 +14,9 @@ const row_count = 350
 // A stretch of one row that has one mode, or none if it's unreachable. It includes both its ends.
 pub data Run { mode: Mode?, moisture: Moisture, from: Temperature, to: Temperature }
 
-// The runs of one mode. `example` is a weather in the thick of them.
-pub data Zone { mode: Mode?, runs: List<Run>, example: Weather }
+// The runs of one mode. `example` is a weather in the thick of them, or none if they're all hotter
+// or colder than any that can be entered.
+pub data Zone { mode: Mode?, runs: List<Run>, example: Weather? }
 
 // There's a zone for each mode that's on the chart, in order, and then one for unreachable weather.
 pub fn map_zones(plant: Plant, frame: Frame) -> List<Zone> {
@@ -42,8 +44,12 @@ pub fn map_zones(plant: Plant, frame: Frame) -> List<Zone> {
 
   // The weather that a zone's button tries is one of its own.
   claim every zone in result {
-    operation = operate(plant, zone.example)
-    operation.outcome.mode() == zone.mode and operation.outside.condensed() == 0
+    if zone.example is some(weather) {
+      operation = operate(plant, weather)
+      operation.outcome.mode() == zone.mode and operation.outside.condensed() == 0
+    } else {
+      every run in zone.runs { run.enterable_part() is none }
+    }
   }
 
   var runs = List<Run>()
@@ -64,14 +70,13 @@ fn middle_of_row(row: Int, frame: Frame) -> Moisture {
 }
 
 fn group_by_mode(runs: [Run]) -> List<Zone> {
-  proved require every run in runs { run.from <= run.to }
   claim every run in runs {
     any zone in result { zone.runs.has(run) }
   }
 
   claim every zone in result {
     (every run in zone.runs { run.mode == zone.mode and runs.has(run) })
-      and any run in zone.runs { run.holds_weather(zone.example) }
+      and is_example_of(zone.example, zone.runs)
   }
 
   claim have_distinct_modes(result)
@@ -88,9 +93,8 @@ fn group_by_mode(runs: [Run]) -> List<Zone> {
       and every zone in zones { all_zones()[..at].has(zone.mode) }
 
     own = runs.filter(run => run.mode == mode)
-    air = middle_of(own) else continue
-    example = Weather { temperature: air.temperature, humidity: :moisture(air.moisture) }
-    zones.push(Zone { mode, runs: own, example })
+    if own.is_empty() { continue }
+    zones.push(Zone { mode, runs: own, example: example_of(own) })
   }
 
   zones
@@ -150,6 +154,19 @@ fn coolest_to_hold(moisture: Moisture, frame: Frame, pressure: Pressure) -> Temp
   low
 }
 
+fn example_of(runs: [Run]) -> Weather? {
+  claim is_example_of(result, runs)
+
+  air = try middle_of(runs.filter_map(run => run.enterable_part()))
+  Weather { temperature: air.temperature, humidity: :moisture(air.moisture) }
+}
+
+// The chart grows to hold the return air, which can be hotter than any weather.
+fn Run.enterable_part(self) -> Run? {
+  (from, to) = (max(@from, Dial.temperature.least), min(@to, Dial.temperature.most))
+  if from <= to { Run { ..self, from, to } } else { none }
+}
+
 // The middle of the run that has half of the zone's area below it.
 fn middle_of(runs: [Run]) -> Air? {
   proved require every run in runs { run.from <= run.to }
@@ -195,8 +212,11 @@ spec fn Run.holds(self, air: Air) -> Bool {
   air.moisture == @moisture and @from <= air.temperature <= @to
 }
 
-spec fn Run.holds_weather(self, weather: Weather) -> Bool {
-  weather.humidity == :moisture(@moisture) and @from <= weather.temperature <= @to
+spec fn is_example_of(example: Weather?, runs: [Run]) -> Bool {
+  weather = example else return every run in runs { run.enterable_part() is none }
+  any run in runs {
+    weather.humidity == :moisture(run.moisture) and run.from <= weather.temperature <= run.to
+  }
 }
 
 spec fn can_exist(air: Air, plant: Plant) -> Bool {

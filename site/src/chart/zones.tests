@@ -63,7 +63,8 @@ test "the usual design has every zone, and each zone's example is in it" {
   zones = map_zones(plant, Frame {})
   expect zones.size == Mode.all.size + 1
   for zone in zones {
-    expect operate(plant, zone.example).outcome.mode() == zone.mode
+    weather = zone.example else panic("it can be entered")
+    expect operate(plant, weather).outcome.mode() == zone.mode
   }
 }
 

@@ -99,6 +99,16 @@ test "so it does where the chart goes past the hottest weather that can be enter
   }
 }
 
+test "a zone that's all hotter than any weather is named, but can't be picked" {
+  tab = open_tab("/")
+  tab.type("Guideline", "ASHRAE allowable, class A4")
+  enter(tab, "Rise across servers", "25")
+  enter(tab, "Highest dew point", "30")
+
+  // The return air is at 70 °C and 27 g/kg, and only the chart's corner has more heat than that.
+  expect tab.texts(css("figcaption button:disabled")) == ["Recirculate and chill"]
+}
+
 test "the zones follow the design" {
   tab = open_tab("/")
   tab.click("Evaporator")

@@ -25,7 +25,8 @@ view LegendGroup(title: Str, zones: [Zone]) {
         class="plain"
         data-mode={zone_name(zone.mode)}
         aria-pressed={zone.mode == state.operation.outcome.mode()}
-        on.click={state.set_weather(zone.example)}
+        disabled={zone.example is none}
+        on.click={if zone.example is some(weather) { state.set_weather(weather) }}
       >
         {zone_label(zone.mode)}
       </button>
