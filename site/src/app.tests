@@ -32,6 +32,14 @@ test "without its evaporator, the same hot weather needs the chiller" {
   expect figures(tab)[4..] == ["1,000 kW", "50% of the heat"]
 }
 
+test "a small room's share of the heat is the same as a large one's" {
+  // Evaporation leaves 3 of the 12 degrees for the chiller.
+  tab = open_tab("/")
+  set_weather(tab, "40", "6.547")
+  enter(tab, "Server heat", each("1", "2", "10", "1000"))
+  expect figures(tab)[5] == "25% of the heat"
+}
+
 test "weather that's too much for the chiller says how much it takes, and shows no figures" {
   tab = open_tab("/")
   set_weather(tab, "32", "18")

@@ -100,6 +100,15 @@ test "a site's file gives totals, a table and a calendar that match a sum by han
   }
 }
 
+test "a small room's year isn't rounded up to a whole kilowatt every hour" {
+  // 1,460 hours at 47% of 3 kW.
+  tab = open_tab("/")
+  open_file(tab, "site.epw", patterned_year())
+  enter(tab, "Server heat", "3")
+  enter(tab, "Chiller capacity", "3")
+  expect totals(tab)[8..] == ["2.1 MWh", "Peak 2 kW"]
+}
+
 test "a file sets the pressure, and its site stays on the list" {
   tab = open_tab("/")
   open_file(tab, "high.epw", epw_file(_ => "20.0,10.0,52,83400"))
