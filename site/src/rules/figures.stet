@@ -3,7 +3,7 @@ import ./air { Air, joules_per_heat_unit, max_moisture }
 import ./operation { Operation, Treatment, operate }
 import ./plant { Design, Plant }
 import ./rounding { rounded_quotient }
-import ./setting { Blend, Setting }
+import ./setting { Blend, Setting, surplus_heat }
 import ./weather { Weather }
 
 part figures_proofs
@@ -17,8 +17,10 @@ pub data Figures {
   evaporated: F64,
   condensed: F64,
   fog: F64,
-  // In kilowatts.
+  // In kilowatts, rounded up, which is the size of chiller that it takes.
   chiller_load: Int,
+  // The same load, finely enough to add up or to divide, however small the room is.
+  chiller_watts: Int,
 }
 
 // This is none if the weather is unreachable.
@@ -33,6 +35,7 @@ pub fn figures_for(operation: Operation, design: Design) -> Figures? {
     condensed: liters_an_hour(max(0, -wetting), setting, design),
     fog: liters_an_hour(blend.outside * operation.outside.condensed(), setting, design),
     chiller_load: setting.chiller_load(design, outside),
+    chiller_watts: 1000 * setting.chiller_load(design, outside),
   }
 }
 
@@ -76,6 +79,14 @@ pub proof fn figures_match_stages(plant: Plant, weather: Weather) {
     (figures.evaporated == 0.0) == (treatment.wetted is none)
       and (figures.chiller_load == 0) == (treatment.chilled is none)
       and 0 <= figures.chiller_load <= design.chiller_capacity
+  }
+
+  // The heat that's chilled is right to a thousandth of the servers', even in the smallest room.
+  claim if found is some(figures) and operation.outcome is :runs(_, setting) {
+    gain = setting.blend.total() * design.heat_gain()
+    exact = 1000 * design.heat * surplus_heat(design, operation.outside.air, setting)
+    exact <= figures.chiller_watts * gain < exact + gain
+      and figures.chiller_load == figures.chiller_watts.ceil_div(1000)
   }
 
   // The damper is shown to the nearest thousandth, and fog drains from just the air that it lets

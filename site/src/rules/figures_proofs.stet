@@ -2,7 +2,6 @@ part of figures
 
 // Why the figures, which come from the setting, agree with the stages, which are rounded.
 import ./operation { shows }
-import ./setting { surplus_heat }
 
 proof fn flows_match(treatment: Treatment, setting: Setting, design: Design, outside: Air) {
   spec (wetting, parts) = (setting.wetting(outside), setting.blend.total())

@@ -52,7 +52,7 @@ view MainFigures(figures: Figures) {
   <Figure
     name="Chiller load"
     amount={state.unit(:power).reading(figures.chiller_load)}
-    detail="{format_amount(100.0 * F64(figures.chiller_load) / @heat)}% of the heat"
+    detail="{format_amount(F64(figures.chiller_watts) / (10.0 * @heat))}% of the heat"
   />
 }
 

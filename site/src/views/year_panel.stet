@@ -69,7 +69,7 @@ view Totals() {
     <div>
       <dt>"Heat chilled"</dt>
       <dd>{megawatt_hours(@whole)}</dd>
-      <dd>"Peak {state.unit(:power).reading(@whole.peak)}"</dd>
+      <dd>"Peak {state.unit(:power).reading(@whole.peak.ceil_div(1000))}"</dd>
     </div>
   </dl>
   if @unreachable.hours > 0 {
@@ -87,7 +87,7 @@ fn share_of_year(hours: Int) -> Text {
   state.unit(:percentage).reading(share_of(hours, year.results.size))
 }
 
-fn megawatt_hours(total: Tally) -> Text { "{format_amount(F64(total.chilling) / 1000.0)} MWh" }
+fn megawatt_hours(total: Tally) -> Text { "{format_amount(F64(total.chilling) / 1e6)} MWh" }
 
 data ModeRow { zone: Text, mode: Text, hours: Text, share: Text, water: Text, chilling: Text }
 

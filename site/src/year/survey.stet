@@ -5,7 +5,7 @@ import ../rules/operation { operate }
 import ../rules/plant { Plant }
 import ../rules/weather { Weather }
 
-// Water is in liters, and chilling in kilowatt-hours. An unreachable hour has no mode, and counts
+// Water is in liters, and chilling in watt-hours. An unreachable hour has no mode, and counts
 // as using none of either.
 pub data HourResult { mode: Mode?, water: F64, chilling: Int }
 
@@ -27,7 +27,7 @@ pub fn survey(plant: Plant, hours: [Weather]) -> List<HourResult> {
 spec fn uses_figures(hour: HourResult, plant: Plant, weather: Weather) -> Bool {
   match figures_for(operate(plant, weather), plant.design) {
     some(figures) =>
-      identical(hour.water, figures.evaporated) and hour.chilling == figures.chiller_load
+      identical(hour.water, figures.evaporated) and hour.chilling == figures.chiller_watts
     none => hour.water == 0.0 and hour.chilling == 0
   }
 }
@@ -40,7 +40,7 @@ fn run_hour(plant: Plant, weather: Weather) -> HourResult {
   HourResult {
     mode: operation.outcome.mode(),
     water: figures?.evaporated else 0.0,
-    chilling: figures?.chiller_load else 0,
+    chilling: figures?.chiller_watts else 0,
   }
 }
 

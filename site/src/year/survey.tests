@@ -12,7 +12,7 @@ test "hours, water and chilling add up, and an unreachable hour adds only itself
     == [some(Mode.evaporation), some(Mode.evaporation_and_chiller), some(Mode.mixing), none]
 
   whole = tally(results, _ => true)
-  expect whole.hours == 4 and whole.water.is_near(2400.0, 0.1) and whole.chilling == 250
+  expect whole.hours == 4 and whole.water.is_near(2400.0, 0.1) and whole.chilling == 250_000
   expect tally(results, mode => mode is none)
     == Tally { hours: 1, water: 0.0, chilling: 0, peak: 0 }
 }
