@@ -101,8 +101,9 @@ the coolest that would work.
 
 **The figures are those of the stages.** It's proved that the liters evaporated and condensed are
 the stages' change in moisture times the flow of air, and that the chiller's load is the coil's drop
-in enthalpy times that flow, to within how the stages are rounded. The damper's position and the
-liters of fog are proved too. Each hour of the year is proved to have the figures that its weather
+in enthalpy times that flow, to within how the stages are rounded. The load is shown rounded up to a
+kilowatt, but its share of the heat and the year's chilling come from a figure that's proved to the
+watt. The damper's position and the liters of fog are proved too. Each hour of the year is proved to have the figures that its weather
 would be shown with. The year's hours, water, chilling and peak are proved to come from those, in
 all and for each mode.
 

@@ -35,7 +35,7 @@ pub fn figures_for(operation: Operation, design: Design) -> Figures? {
     condensed: liters_an_hour(max(0, -wetting), setting, design),
     fog: liters_an_hour(blend.outside * operation.outside.condensed(), setting, design),
     chiller_load: setting.chiller_load(design, outside),
-    chiller_watts: 1000 * setting.chiller_load(design, outside),
+    chiller_watts: setting.chiller_watts(design, outside),
   }
 }
 
@@ -81,7 +81,7 @@ pub proof fn figures_match_stages(plant: Plant, weather: Weather) {
       and 0 <= figures.chiller_load <= design.chiller_capacity
   }
 
-  // The heat that's chilled is right to a thousandth of the servers', even in the smallest room.
+  // The heat that's chilled is right to the watt, so a small room's isn't mostly rounding.
   claim if found is some(figures) and operation.outcome is :runs(_, setting) {
     gain = setting.blend.total() * design.heat_gain()
     exact = 1000 * design.heat * surplus_heat(design, operation.outside.air, setting)

@@ -53,6 +53,23 @@ pub fn Setting.chiller_load(self, design: Design, outside: Air) -> Int {
   (design.heat * @chilling(design, outside)).ceil_div(@blend.total() * design.heat_gain())
 }
 
+// The same load in watts, and also rounded up.
+pub fn Setting.chiller_watts(self, design: Design, outside: Air) -> Int {
+  spec gain = @blend.total() * design.heat_gain()
+  spec exact = 1000 * design.heat * surplus_heat(design, outside, self)
+  claim exact <= result * gain < exact + gain
+  claim result.ceil_div(1000) == @chiller_load(design, outside)
+
+  // The whole kilowatts are taken out first, so that no blend could make this overflow.
+  (load, per_kilowatt) =
+    (design.heat * @chilling(design, outside), @blend.total() * design.heat_gain())
+  (kilowatts, rest) = (load.floor_div(per_kilowatt), load.floor_mod(per_kilowatt))
+  watts = (1000 * rest).ceil_div(per_kilowatt)
+  prove 0 <= watts <= 1000 and (watts == 0) == (rest == 0)
+  prove @chiller_load(design, outside) == kilowatts + min(1, rest)
+  1000 * kilowatts + watts
+}
+
 // The rest of this file says what the equipment can do, for the claims. It's written from the
 // mixing box onward, and shares none of the algebra above.
 

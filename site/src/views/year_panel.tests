@@ -83,15 +83,15 @@ test "a site's file gives totals, a table and a calendar that match a sum by han
   open_file(tab, "site.epw", patterned_year())
 
   // Evaporation takes 1,200 L/h. With the chiller it takes 3.017 g/kg, which is 883 L/h, and leaves
-  // 5.64 of the 12 degrees, which is 471 kW.
+  // 5.64 of the 12 degrees, which is 470.1 kW.
   expect totals(tab) == [
     "75.0%", "6,570 hours", "16.7%", "1,460 hours", "8.3%", "730 hours",
-    "3,917 m³", "0.49 L/kWh", "688 MWh", "Peak 471 kW",
+    "3,917 m³", "0.49 L/kWh", "686 MWh", "Peak 471 kW",
   ]
   expect tab.texts(css(".year tbody :is(td, th)")).chunks(5).map(cells => cells.join(" | ")) == [
     "Mixing | 4,380 | 50.0% | 0 m³ | 0 MWh",
     "Evaporation | 2,190 | 25.0% | 2,628 m³ | 0 MWh",
-    "Evaporation and chiller | 1,460 | 16.7% | 1,289 m³ | 688 MWh",
+    "Evaporation and chiller | 1,460 | 16.7% | 1,289 m³ | 686 MWh",
     "Unreachable | 730 | 8.3% | – | –",
   ]
   for (zone, from, to) in [("mixing", 0, 12), ("evaporation", 12, 18), ("unreachable", 22, 24)] {
