@@ -120,6 +120,27 @@ test "a file sets the pressure, and its site stays on the list" {
   expect totals(tab)[1] == "8,760 hours"
 }
 
+fn pressure_warning(tab: BrowserTab) -> List<Text> { tab.texts(css(".year .alert.warning")) }
+
+test "a site's year says so when a reset has put it at sea level" {
+  tab = open_tab("/")
+  open_file(tab, "high.epw", epw_file(_ => "20.0,10.0,52,83400"))
+  expect pressure_warning(tab).is_empty()
+  tab.click("Reset")
+  expect pressure_warning(tab)
+    == ["This year is worked out at 101.325 kPa, but the mean at Testville is 83.400 kPa."]
+}
+
+test "so it does when a file has no pressure to use, and the last one's is left" {
+  tab = open_tab("/")
+  open_file(tab, "high.epw", epw_file(_ => "20.0,10.0,52,83400"))
+  pressure = each("999999", "58500")
+  open_file(tab, "other.epw", epw_file(_ => "20.0,10.0,52,{pressure}"))
+  expect pressure_warning(tab) == [
+    "This year is worked out at 83.400 kPa, since the file's air pressure is missing or out of range.",
+  ]
+}
+
 test "the wrong file is explained, and changes nothing" {
   tab = open_tab("/")
   before = totals(tab)
