@@ -141,6 +141,37 @@ test "so it does when a file has no pressure to use, and the last one's is left"
   ]
 }
 
+type Step = open_high | open_blank | type_pressure | reset | pick_climate | pick_site
+
+test "whatever is done, a site's year is at its own pressure, or else the page says which" {
+  set_time_limit(120s)
+  tab = open_tab("/")
+  var site_pressure = "", is_site_shown = false
+  for step in [Step.open_high, each(Step.all), each(Step.all)] {
+    match step {
+      :open_high => {
+        open_file(tab, "high.epw", epw_file(_ => "20.0,10.0,52,83412"))
+        (site_pressure, is_site_shown) = ("83.412", true)
+      }
+      :open_blank => {
+        open_file(tab, "blank.epw", epw_file(_ => "20.0,10.0,52,999999"))
+        (site_pressure, is_site_shown) = ("", true)
+      }
+      :type_pressure => enter(tab, "Air pressure", "90.123")
+      :reset => if not tab.is_disabled("Reset") { tab.click("Reset") }
+      :pick_climate | :pick_site => {
+        is_site_shown = step == :pick_site
+        tab.type("Climate", if is_site_shown { "Testville" } else { "Mild coast (made up)" })
+      }
+    }
+
+    used = tab.value("Air pressure")
+    warnings = pressure_warning(tab)
+    expect warnings.size == if is_site_shown and used != site_pressure { 1 } else { 0 }
+    expect warnings.all(warning => warning.contains("worked out at {used} kPa"))
+  }
+}
+
 test "the wrong file is explained, and changes nothing" {
   tab = open_tab("/")
   before = totals(tab)
