@@ -17,6 +17,7 @@ only been tried in Chromium.
   plots each stage of the air. The chart's colors show the mode that every other weather would need.
 - **Try a whole year.** Open your site's EPW weather file, or pick one of six made-up climates, to
   get hours, water and chilling by mode. Pick any hour of the calendar to see it on the chart.
+  A file sets the air pressure to its mean, and the year warns you while it's at any other.
 - **Share it.** The address holds the inputs, so a link or a bookmark brings them back. It doesn't
   hold a weather file.
 

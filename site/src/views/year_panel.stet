@@ -7,6 +7,7 @@ import ../rules/mode { Mode, all_zones, zone_label, zone_name }
 import ../rules/units { format_amount }
 import ../state
 import ../year/climates { Climate }
+import ../year/epw { Site }
 import ../year/survey { Tally, share_of, summarize, tally }
 import ../year/year
 import ./calendar { Calendar }
@@ -34,6 +35,7 @@ pub view YearPanel() {
       </label>
     </header>
     if year.file_problem is some(problem) { <p class="alert danger" role="alert">{problem}</p> }
+    if year.climate is none and year.site is some(site) { <PressureWarning site={site}/> }
     <Totals/>
     <Calendar/>
     <ModeTable/>
@@ -47,6 +49,21 @@ view ClimatePicker() {
       <option value={climate.name}>"{climate.label} (made up)"</option>
     }
   </select>
+}
+
+// The year uses the pressure that's entered, which a file sets only as it's opened.
+view PressureWarning(site: Site) {
+  live unit = state.unit(:pressure)
+
+  if site.pressure == state.design.pressure { return }
+  <p class="alert warning" role="status">
+    "This year is worked out at {@unit.reading(state.design.pressure)}, "
+    if site.pressure is some(mean) {
+      "but the mean at {site.name} is {@unit.reading(mean)}."
+    } else {
+      "since the file's air pressure is missing or out of range."
+    }
+  </p>
 }
 
 view Totals() {
