@@ -201,6 +201,15 @@ test "a reset can be undone" {
   expect tab.value("Highest temperature") == "32"
 }
 
+test "limits of your own can be brought back after a guideline has replaced them" {
+  tab = open_tab("/")
+  enter(tab, "Highest temperature", "29")
+  tab.type("Guideline", "ASHRAE recommended, 2015")
+  tab.type("Guideline", "ASHRAE allowable, class A1")
+  tab.click("Undo")
+  expect tab.value("Highest temperature") == "29" and tab.value("Lowest dew point") == "5.5"
+}
+
 test "no run of clicks and typing makes the page panic" {
   set_time_limit(120s)
   open_tab("/").run_random_steps(80)
