@@ -1,5 +1,6 @@
 import test_tabs { BrowserTab, css, open_tab, role }
 import ./helpers { enter, figures, set_weather, verdict }
+import ./rules/scenario { Dial }
 
 with test_tabs
 
@@ -208,6 +209,36 @@ test "limits of your own can be brought back after a guideline has replaced them
   tab.type("Guideline", "ASHRAE allowable, class A1")
   tab.click("Undo")
   expect tab.value("Highest temperature") == "29" and tab.value("Lowest dew point") == "5.5"
+}
+
+fn design_fields(tab: BrowserTab) -> List<Text> {
+  Dial.all
+    .filter(dial => dial != :temperature and not dial.measures_humidity())
+    .map(dial => tab.value(dial.label))
+}
+
+test "no button and no choice from a list loses a design that was entered" {
+  set_time_limit(120s)
+  tab = open_tab(
+    "/?inputs=pressure.90000~heat.900~rise.110~highest_temperature.290~coldest_coil.80"
+  )
+  before = design_fields(tab)
+  choices = ["Guideline", "Climate"].flat_map(list => {
+    tab.texts(css("select[aria-label={list}] option")).map(option => (list, option))
+  })
+
+  for (list, option) in choices {
+    tab.type(list, option)
+    if design_fields(tab) != before { tab.click("Undo") }
+    expect design_fields(tab) == before
+  }
+
+  for name in tab.texts(css(".masthead button, figcaption button")) {
+    tab.click(css(".masthead button, figcaption button", text: name))
+    tab.click("°C")
+    if design_fields(tab) != before { tab.click("Undo") }
+    expect design_fields(tab) == before
+  }
 }
 
 test "no run of clicks and typing makes the page panic" {
