@@ -140,5 +140,5 @@ state.stet holds the inputs.
 
 The page uses Stet's look, icons, data_table, range_slider, toasts and uploads' file button. It
 leaves extra/zoomable, since a drag on the chart moves the weather and the scales grow by
-themselves, and extra/panes, since the chart has a fixed shape. Reset offers Undo in place of a
-dialog.
+themselves, and extra/panes, since the chart has a fixed shape. Reset, and a guideline that replaces
+limits of your own, offer Undo in place of a dialog.

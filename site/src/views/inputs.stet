@@ -1,6 +1,7 @@
 // The panel of everything that can be entered.
 import icons { Icon }
 import widgets/range_slider { Range }
+import widgets/toasts
 import ../rules/limits { Guideline }
 import ../rules/scenario { Dial }
 import ../state
@@ -59,15 +60,26 @@ view RoomInputs() {
   </section>
 }
 
-view LimitInputs() {
-  live guideline = Guideline.all.first_where(it => it.limits() == state.design.limits)
+// This is none while the limits are someone's own.
+live guideline = Guideline.all.first_where(it => it.limits() == state.design.limits)
 
+action choose_guideline(chosen: Guideline) {
+  overlap if running
+
+  (before, were_own) = (copy state.design.limits, @guideline is none)
+  state.set_limits(chosen.limits())
+  if were_own and await toasts.show_with_button("Your own limits are replaced.", "Undo") {
+    state.set_limits(before)
+  }
+}
+
+view LimitInputs() {
   <section>
     <h2><Icon name={icons.target}/>"Supply air limits"</h2>
     <select
       aria-label="Guideline"
       value={@guideline}
-      on.change={if value is some(chosen) { state.set_limits(chosen.limits()) }}
+      on.change={if value is some(chosen) { choose_guideline(chosen) }}
     >
       if @guideline is none { <option value="">"Your own limits"</option> }
       for choice in Guideline.all {
