@@ -126,6 +126,15 @@ test "limits that contradict each other are explained" {
 
 fn explanation(tab: BrowserTab) -> Text { tab.texts(css(".answer p")).join("") }
 
+test "return air isn't said to warm weather that's hotter than it is" {
+  // The return air is at 32 °C.
+  tab = open_tab("/")
+  set_weather(tab, "35", "2")
+  enter(tab, "Rise across servers", "5")
+  expect explanation(tab)
+    == "Mixing and evaporation. Return air is mixed in, and water moistens the blend."
+}
+
 test "weather that's too cold says so, and less outside air mends it" {
   tab = open_tab("/")
   set_weather(tab, "-20", "0.5")
