@@ -63,7 +63,7 @@ view Figure(name: Str, amount: Str, detail: Str) {
 table explain_mode(mode: Mode) -> Str {
   :outside_air             => "The weather is within the limits just as it is."
   :mixing                  => "Warm return air brings the outside air within the limits."
-  :mixing_and_evaporation  => "Return air warms the outside air, and water moistens it."
+  :mixing_and_evaporation  => "Return air is mixed in, and water moistens the blend."
   :evaporation             => "Evaporating water brings the outside air within the limits."
   :evaporation_and_chiller => "Water cools the air as far as the limits allow, and the chiller does the rest."
   :outside_air_and_chiller => "Outside air takes some of the load, but it still needs cooling or drying."
