@@ -81,6 +81,17 @@ pub fn Scenario.turn(edit self, dial: Dial, value: Int) -> Bool {
   claim result == dial.takes(value)
   claim if result { @reading(dial) == value } else { identical(self, old self) }
 
+  // Nothing else that was entered changes, except that a limit may push its partner to this value.
+  claim @design.has_evaporator == old @design.has_evaporator
+  claim dial.measures_humidity() or @weather.humidity == old @weather.humidity
+  claim every other: Dial {
+    before = (old self).reading(other)
+    other == dial
+      or other.measures_humidity()
+      or @reading(other) == before
+      or (is_pushed(other, dial, value, before else 0) and @reading(other) == value)
+  }
+
   if not dial.takes(value) { return false }
   edit limits = @design.limits
   match dial {
@@ -104,4 +115,16 @@ pub fn Scenario.turn(edit self, dial: Dial, value: Int) -> Bool {
   }
 
   true
+}
+
+// Whether turning `dial` to `value` takes it past its partner, which stood at `before`.
+spec fn is_pushed(partner: Dial, dial: Dial, value: Int, before: Int) -> Bool {
+  (are_partners(dial, partner) and value > before)
+    or (are_partners(partner, dial) and value < before)
+}
+
+spec fn are_partners(lowest: Dial, highest: Dial) -> Bool {
+  (lowest, highest) is (:lowest_temperature, :highest_temperature)
+    | (:lowest_dew_point, :highest_dew_point)
+    | (:lowest_humidity, :highest_humidity)
 }

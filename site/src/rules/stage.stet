@@ -43,11 +43,16 @@ pub fn Stage.condensed(self) -> Int {
 // follows the saturation curve where a straight line would cross it.
 pub fn way_between(from: Stage, to: Stage) -> List<Air> {
   claim every point in result { point.moisture <= saturation(point.temperature, to.pressure) }
+  claim result.last() == to.air and (result.first() == from.air or from.pressure != to.pressure)
 
   (start, end) = (from.air, to.air)
   steps = max(1, (end.temperature - start.temperature).abs())
   var points = List<Air>()
   for step in 0..=steps {
+    invariant points.size == step
+    invariant step == 0 or points[0] == start or from.pressure != to.pressure
+    invariant step <= steps or points[steps] == end
+
     temperature = start.temperature + (end.temperature - start.temperature) * step / steps
     moisture = start.moisture + (end.moisture - start.moisture) * step / steps
     points.push(Air { temperature, moisture: min(moisture, saturation(temperature, to.pressure)) })
