@@ -31,3 +31,22 @@ test "the most is where the driest, hottest air is wetted and then chilled" {
   gap = overstatement(Plant(Design {}), Weather { temperature: 600, humidity: :relative(0) })
   expect (gap else 0.0).is_near(95.3, 0.1)
 }
+
+// The edge is where the weather has as much heat as the warmest, dampest supply.
+test "with the usual inputs, the chillers come on up to 1.1 °C sooner than by ASHRAE's formula" {
+  plant = Plant(Design {})
+  corner = kilojoules(Air { temperature: 270, moisture: 10_647 })
+  var gaps = List<Int>()
+  for moisture in 0..=10_647 by 91 {
+    var (last_free, last_by_ashrae) = (0, 0)
+    for temperature in 270..=600 {
+      mode = operate(plant, Weather { temperature, humidity: :moisture(moisture) }).outcome.mode()
+      if mode?.uses_chiller == false { last_free = temperature }
+      if kilojoules(Air { temperature, moisture }) <= corner { last_by_ashrae = temperature }
+    }
+
+    gaps.push(last_by_ashrae - last_free)
+  }
+
+  expect (gaps.min(), gaps.max()) == (some(0), some(11))
+}
