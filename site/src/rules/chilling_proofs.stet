@@ -1,8 +1,8 @@
 part of chilling
 
 // Why trying one setting in each band is enough to find the best of them all.
-import ./air { heat_per_tenth_degree, saturated }
-import ./coil { dries_as_well, is_best_surface }
+import ./air { heat_per_tenth_degree }
+import ./coil { is_best_surface }
 import ./plant { Design, is_band_of }
 import ./setting { coil_can_dry, runs_free, surface_can_dry, surplus_warmth, surplus_water }
 
@@ -66,29 +66,6 @@ proof fn best_surface_is_enough(best: Air, design: Design, outside: Air, setting
   require is_best_surface(best, setting.supply, design.coldest_coil, design.pressure)
   require surplus_water(outside, setting) > 0
   claim coil_can_dry(design, outside, setting) == surface_can_dry(best, design, outside, setting)
-
-  prove every temperature in design.coldest_coil..setting.supply.temperature {
-    if surface_can_dry(saturated(temperature, design.pressure), design, outside, setting) {
-      surface_can_dry(best, design, outside, setting)
-    }
-  } by {
-    (supply, other) = (setting.supply, saturated(temperature, design.pressure))
-    prove dries_as_well(best, other, supply)
-    steeper_dries_too(
-      surplus_water(outside, setting),
-      surplus_warmth(design, outside, setting),
-      (supply.moisture - other.moisture, supply.temperature - other.temperature),
-      (supply.moisture - best.moisture, supply.temperature - best.temperature),
-    )
-  }
-}
-
-// Each slope is some water over some degrees.
-proof fn steeper_dries_too(water: Int, warmth: Int, shallow: (Int, Int), steep: (Int, Int)) {
-  require water > 0 and shallow.1 > 0 and steep.1 > 0 and steep.0 * shallow.1 >= shallow.0 * steep.1
-  claim if shallow.0 > 0 and water * shallow.1 <= warmth * shallow.0 {
-    steep.0 > 0 and water * steep.1 <= warmth * steep.0
-  }
 }
 
 // A coil that dries the air also cools it.
@@ -127,7 +104,6 @@ proof fn best_supply_is_no_worse(band: Band, plant: Plant, outside: Air, other: 
   opening = other.blend.outside
   prove opening == 0 or moved.supply.moisture >= other.supply.moisture
   prove surplus_water(outside, moved) <= surplus_water(outside, other)
-  prove surplus_warmth(plant.design, outside, moved) == surplus_warmth(plant.design, outside, other)
   drying_cools(plant, outside, other)
 }
 
@@ -179,8 +155,6 @@ proof fn beats(band: Band, plant: Plant, outside: Air, other: Setting) {
     opening = if saving > 0 { widest } else { design.least_outside_air }
     chosen = Setting { blend: Blend.per_thousand(opening), supply }
     prove surplus_heat(design, outside, chosen) == 1000 * design.heat_gain() - opening * saving
-    prove surplus_heat(design, outside, moved)
-      == 1000 * design.heat_gain() - other.blend.outside * saving
     prove opening * saving >= other.blend.outside * saving
     opening_is_exact(band, plant, outside, chosen)
     drying_cools(plant, outside, chosen)

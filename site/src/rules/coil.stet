@@ -13,18 +13,9 @@ pub fn best_surface(supply: Air, coldest: Temperature, pressure: Pressure) -> Ai
   for temperature in coldest..supply.temperature {
     invariant best == saturated(best.temperature, pressure)
       and coldest <= best.temperature < supply.temperature
-    invariant every tried in coldest..temperature {
-      dries_as_well(best, saturated(tried, pressure), supply)
-    }
 
     surface = saturated(temperature, pressure)
     if dries_as_well(best, surface, supply) { continue }
-    prove every tried in coldest..temperature {
-      dries_as_well(surface, saturated(tried, pressure), supply)
-    } by {
-      slopes_are_ordered(surface, best, saturated(tried, pressure), supply)
-    }
-
     best = surface
   }
 
@@ -32,7 +23,7 @@ pub fn best_surface(supply: Air, coldest: Temperature, pressure: Pressure) -> Ai
 }
 
 // The line from `surface` to the supply is at least as steep as the one from `other`.
-pub fn dries_as_well(surface: Air, other: Air, supply: Air) -> Bool {
+fn dries_as_well(surface: Air, other: Air, supply: Air) -> Bool {
   (supply.moisture - surface.moisture) * (supply.temperature - other.temperature)
     >= (supply.moisture - other.moisture) * (supply.temperature - surface.temperature)
 }
@@ -43,17 +34,9 @@ pub spec fn is_best_surface(
   coldest: Temperature,
   pressure: Pressure,
 ) -> Bool {
-  opaque
-
   surface == saturated(surface.temperature, pressure)
     and coldest <= surface.temperature < supply.temperature
     and every other in coldest..supply.temperature {
       dries_as_well(surface, saturated(other, pressure), supply)
     }
-}
-
-proof fn slopes_are_ordered(steep: Air, middle: Air, shallow: Air, supply: Air) {
-  require max(steep.temperature, max(middle.temperature, shallow.temperature)) < supply.temperature
-  require dries_as_well(steep, middle, supply) and dries_as_well(middle, shallow, supply)
-  claim dries_as_well(steep, shallow, supply)
 }

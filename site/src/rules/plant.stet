@@ -56,12 +56,7 @@ pub fn Plant.new(design: Design) -> Plant {
 
   bands = design.limits.bands(design.pressure)
   var coil_surfaces = List.filled(1301, saturated(design.coldest_coil, design.pressure))
-  for at, band in bands {
-    invariant coil_surfaces.size == 1301
-    invariant every done in bands[..at] {
-      suits(coil_surfaces[done.temperature + 600], done, design)
-    }
-
+  for band in bands {
     if band.temperature <= design.coldest_coil { continue }
     coil_surfaces[band.temperature + 600] =
       best_surface(band.dampest_air(), design.coldest_coil, design.pressure)

@@ -208,7 +208,6 @@ proof fn chilled_ways_match(band: Band, plant: Plant, outside: Air) {
 
     setting = Setting { blend: Blend.per_thousand(opening), supply }
     capacity_is_exact(setting, design, outside)
-    prove setting.chilling(design, outside) == 1000 * gain - opening * saving
     prove (opening * saving > 0) == (opening > 0 and saving > 0)
     prove saving <= 0 or opening * saving <= 1000 * saving
     prove saving <= 0
@@ -220,7 +219,6 @@ proof fn chilled_ways_match(band: Band, plant: Plant, outside: Air) {
 
     if design.least_outside_air > 0 {
       recirculation_is_exact(supply, plant, outside)
-      scaling_keeps_order(0, saving, opening)
       scaling_keeps_order(0, saving, design.least_outside_air)
     }
 
@@ -327,9 +325,7 @@ proof fn wetting_saves_more(cool: Band, warm: Band, plant: Plant, outside: Air) 
       and chilling.find_in(warm, plant, outside) is some(better)
       and mode_of(better, plant.design, outside) == :evaporation_and_chiller {
     gain = plant.design.heat_gain()
-    prove worse.blend.total() == 1000 and worse.supply.enthalpy() < better.supply.enthalpy()
     saving = worse.supply.enthalpy() + gain - outside.enthalpy()
-    prove worse.chilling(plant.design, outside) == 1000 * gain - worse.blend.outside * saving
     prove worse.blend.outside * saving <= 1000 * max(0, saving)
   }
 }

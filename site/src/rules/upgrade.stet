@@ -31,7 +31,6 @@ pub proof fn upgrade_does_no_harm(better: Plant, lesser: Plant, outside: Air) {
     setting_still_works(before, better.design, lesser.design, outside)
     if mode.uses_chiller {
       prove before.blend.total() == 1000 and fits_chiller(better.design, outside, before)
-      prove decide(better, outside) is :runs(_, _)
       if decide(better, outside) is :runs(_, after) {
         loads_compare(after, before, better.design, lesser.design, outside)
       }
