@@ -21,6 +21,26 @@ only been tried in Chromium.
 - **Share it.** The address holds the inputs, so a link or a bookmark brings them back. It doesn't
   hold a weather file.
 
+## Open questions for the owner
+
+- **Should enthalpy follow ASHRAE's formula?** It's linear, which is what lets the rules be proved.
+  The gap grows as the rise shrinks. With a rise of 3 °C, in dry air at 55 °C, the page gives 678 kW
+  where the formula gives about 330. Spot checks put the water use from 1% under to 3.5% over.
+- **Should the very least water be used?** Under a floor on relative humidity, the page keeps the
+  dampers wide open so that they don't flutter. In hot air with no moisture at all, that takes up to
+  29% more water for class A4, or nearly three times as much with a rise of 3 °C. Over the made-up
+  years it came to under 1%, with the usual rise.
+- **Should limits with next to no width be refused?** With no evaporator and a range of humidity
+  under about 0.4%, mixing can miss the limits between two tenths of a degree, and the page then
+  runs the chiller. With equal dew points, zones that have no height aren't on the chart or its
+  legend.
+- **Is humidity below freezing given over ice?** The page takes it so, as ASHRAE does. Weather
+  reports usually give it over water, and then the page finds about a fifth too little moisture at
+  −20 °C.
+- **Should more be kept?** A reload drops the weather file. A click on the chart or the calendar
+  replaces the typed weather, with no Undo, and an Undo also takes back what was typed since. A link
+  that's cut off inside a number is read as a smaller number.
+
 ## The model
 
 SPEC.md leaves these open, so they were decided here.
@@ -51,7 +71,8 @@ rules/setting.stet says what the equipment can do, apart from the code that sear
 **Every weather gets exactly one mode, or is marked unreachable.** It's proved that every weather
 gets an answer, that just one mode describes the setting that's chosen, and that the setting meets
 the limits within the chiller's capacity. It's also proved that weather is unreachable only if no
-setting would do, where the dampers move in steps of 0.1% while the chiller runs.
+setting would do, where the dampers move in steps of 0.1% while the chiller runs, and the coil in
+steps of 0.1 °C.
 
 **The reason that's given for unreachable weather is true.** Each of these is proved. That the page
 prints the right sentence for each is tested.
@@ -68,14 +89,15 @@ prints the right sentence for each is tested.
 **The advice works.** For air that's too cold or too humid, and for limits that conflict, the page
 suggests what to change. It tries each change first, with the dials turned as far as they go, and
 it's proved that each one that's suggested then has a setting within the limits and the capacity.
+That the page prints them is tested.
 
 **The chart shows each weather in its own mode.** The chart is drawn in 350 rows. Along the middle
 of each, it's proved that every tenth of a degree under the saturation curve is in the zone of the
 mode that it would get if it were entered, and in no other zone. A zone's button is proved to pick
-weather of that zone, unless all of it is too hot to be entered, and then the button is off.
-A whole row takes the colors of its middle, so a zone that's less than a row
-high, which is 0.08 g/kg on the usual chart, may not show. That the rows fill the plot, and are
-painted once each in the right colors, is only tested, on generated designs and scales.
+weather of that zone, unless all of it is too hot to be entered, and then the button is off. A whole
+row takes the colors of its middle, so a zone that's less than a row high, which is 0.08 g/kg on the
+usual chart, may not show. That the rows fill the plot, and are painted once each in the right
+colors, is only tested, on generated designs and scales.
 
 **Air is never shown holding more water than saturation allows, and any excess appears as
 condensation.** It's proved that no stage, no point on the lines between stages and no dot of the
@@ -90,8 +112,8 @@ on, these are proved, to the nearest 0.1 °C and 0.001 g/kg:
   evaporator, and leaves only at the intake or the coil.
 
 **Chilling is chosen only when mixing and evaporation can't meet the limits.** It's proved that the
-chiller is off whenever any supply air and any blend of the dampers would do without it. When it's
-on, no other setting, in steps of 0.1%, would give it less to do.
+chiller is off whenever any supply air, at a whole tenth of a degree, and any blend of the dampers
+would do without it. When it's on, no other setting, in steps of 0.1%, would give it less to do.
 
 **A better plant never gets a worse answer.** It's proved that a colder coil, a larger chiller, an
 evaporator, a lower minimum of outside air or wider limits never make weather unreachable, and never
@@ -104,9 +126,9 @@ the coolest that would work.
 the stages' change in moisture times the flow of air, and that the chiller's load is the coil's drop
 in enthalpy times that flow, to within how the stages are rounded. The load is shown rounded up to a
 kilowatt, but its share of the heat and the year's chilling come from a figure that's proved to the
-watt. The damper's position and the liters of fog are proved too. Each hour of the year is proved to have the figures that its weather
-would be shown with. The year's hours, water, chilling and peak are proved to come from those, in
-all and for each mode.
+watt. The damper's position and the liters of fog are proved too. Each hour of the year is proved to
+have the figures that its weather would be shown with. The year's hours, water, chilling and peak
+are proved to come from those, in all and for each mode.
 
 **The chiller's load is near what ASHRAE's formula gives** for the same mixed air, supply and flow
 of air. With the usual inputs, which have 1,000 kW of servers, it's proved for every weather to be
@@ -115,7 +137,9 @@ formula leaves at most 8 kW. A survey finds 13 kW under to 96 kW over, with the 
 60 °C. For any design whose mixed air has up to 28 g/kg, the error is proved to be within 3.4% of
 the cooling plus 3.4% of the heat in the water that evaporates or condenses, besides rounding. These
 bounds are for the setting that the page chose. ASHRAE's formula might choose a neighboring mode
-near a zone's edge, and nothing bounds how far that moves an edge or the water use.
+near a zone's edge. With the usual inputs, a survey finds that the chillers come on up to 1.1 °C
+sooner than by ASHRAE's formula, and never later. Nothing is proved about that, or about what the
+formula would do to the water use.
 
 The proofs rely on the saturation curve rising, and on its getting steeper above freezing. The build
 makes a table of that curve, and stops if any entry is out of shape.
