@@ -265,6 +265,7 @@ proof fn chilled_way_is_decided(plant: Plant, outside: Air) {
   }
 
   prove every band in plant.bands { free_cooling.find_in(band, plant.design, outside) is none }
+  prove every way: Way { way.mode.uses_chiller or not is_offered(way, plant, outside) }
 
   if chilling.find(plant, outside) is some(best) {
     prove every band in plant.bands { is_outdone(band, best, plant, outside) } by {
@@ -274,6 +275,15 @@ proof fn chilled_way_is_decided(plant: Plant, outside: Air) {
     prove any band in plant.bands {
       chilled_mode(band, plant, outside) == decide(plant, outside).mode()
     }
+
+    // These keep the search short, by taking the chiller's ways one at a time.
+    decided = decide(plant, outside).mode()
+    prove is_offered(:wetted_and_chilled, plant, outside)
+      == (decided == some(:evaporation_and_chiller))
+    prove decided == some(:evaporation_and_chiller)
+      or is_offered(:chilled, plant, outside) == (decided == some(:outside_air_and_chiller))
+    prove decided is not none or not is_offered(:recirculated, plant, outside)
+    prove decided != some(:recirculation) or is_offered(:recirculated, plant, outside)
   } else {
     prove every band in plant.bands { chilling.find_in(band, plant, outside) is none } by {
       band_is_searched(band, plant, outside)
