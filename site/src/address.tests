@@ -1,5 +1,5 @@
 import test_tabs { css, open_tab, wait }
-import ./helpers { enter, figures, set_weather }
+import ./helpers { enter, figures, humidity_limits, set_weather, supply_temperature, verdict }
 
 with test_tabs
 
@@ -38,4 +38,26 @@ test "a damaged link says so, and none of it is used" {
   tab = open_tab("/?inputs=heat.2500~rise.9999")
   expect tab.is_visible("That link is damaged, so these are the usual inputs.")
   expect tab.value("Server heat") == "1000"
+}
+
+const widened = "That link's range of humidity was too narrow, so it's been widened to one point."
+
+test "a link with one humidity target is widened, says so, and keeps its other inputs" {
+  lowest = each(450, 440)
+  limits = "lowest_humidity.{lowest}~highest_humidity.450"
+  tab = open_tab("/?inputs=temperature.100~{limits}~moisture.5900~no_evaporator")
+  expect verdict(tab) == "Chillers off: Mixing."
+  expect figures(tab)[0] == "58.8%" and supply_temperature(tab) == "18.4 °C"
+  expect humidity_limits(tab) == ("44", "45") and not tab.is_checked("Evaporator")
+  expect tab.is_visible(widened) == (lowest == 450)
+}
+
+test "so is one at either end of the scale" {
+  (given, limits) = each(
+    ("lowest_humidity.950~highest_humidity.950", ("94", "95")),
+    ("highest_humidity.0", ("0", "1")),
+  )
+
+  tab = open_tab("/?inputs={given}")
+  expect humidity_limits(tab) == limits and tab.is_visible(widened)
 }

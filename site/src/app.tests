@@ -1,5 +1,5 @@
 import test_tabs { BrowserTab, css, open_tab, role }
-import ./helpers { enter, figures, set_weather, verdict }
+import ./helpers { enter, figures, humidity_limits, set_weather, supply_temperature, verdict }
 import ./rules/scenario { Dial }
 
 with test_tabs
@@ -112,6 +112,23 @@ test "a guideline sets the limits, and the fields and sliders keep in step" {
   enter(tab, "Lowest temperature", "33")
   expect tab.value("Highest temperature") == "33"
     and tab.value("Slide the lowest temperature") == "330"
+}
+
+test "one humidity target is kept a point wide, so that mixing can meet it" {
+  (first, second, limits, damper, supply) = each(
+    ("Lowest humidity", "Highest humidity", ("44", "45"), "62.8%", "22.1 °C"),
+    ("Highest humidity", "Lowest humidity", ("45", "46"), "64.2%", "21.7 °C"),
+  )
+
+  tab = open_tab("/")
+  tab.click("Evaporator")
+  enter(tab, "Temperature", "15")
+  enter(tab, "Relative humidity", "70")
+  enter(tab, first, "45")
+  enter(tab, second, "45")
+  expect verdict(tab) == "Chillers off: Mixing."
+  expect humidity_limits(tab) == limits
+  expect figures(tab)[0] == damper and supply_temperature(tab) == supply
 }
 
 test "limits that contradict each other are explained" {

@@ -15,6 +15,12 @@ pub fn verdict(tab: BrowserTab) -> Text { tab.texts(css(".answer h2, .answer str
 
 pub fn figures(tab: BrowserTab) -> List<Text> { tab.texts(css(".figures dd")) }
 
+pub fn supply_temperature(tab: BrowserTab) -> Text { tab.texts(css(".thermometer"))[2] }
+
+pub fn humidity_limits(tab: BrowserTab) -> (Text, Text) {
+  (tab.value("Lowest humidity"), tab.value("Highest humidity"))
+}
+
 // `readings` gives an hour's temperature, dew point, humidity and pressure.
 pub fn epw_file(readings: fn(Int) -> Text) -> Text {
   var text = "LOCATION,Testville,XX,USA,TMY3,0,40.0,-105.0,-7.0,1650\n" + "COMMENTS,\n".repeat(7)
