@@ -15,11 +15,15 @@ only been tried in Chromium.
 - **Enter the weather,** or drag it on the chart, along with the servers' heat, the supply limits
   and the equipment. The page gives the damper positions, the water use and the chiller's load, and
   plots each stage of the air. The chart's colors show the mode that every other weather would need.
+- **Set the limits** by typing or sliding. The lowest humidity takes 0 to 94%, and the highest 1 to
+  95%. They stay at least one point apart, so one that comes closer pushes the other along. The two
+  temperatures may be equal, and so may the two dew points.
 - **Try a whole year.** Open your site's EPW weather file, or pick one of six made-up climates, to
   get hours, water and chilling by mode. Pick any hour of the calendar to see it on the chart.
   A file sets the air pressure to its mean, and the year warns you while it's at any other.
 - **Share it.** The address holds the inputs, so a link or a bookmark brings them back. It doesn't
-  hold a weather file.
+  hold a weather file. If a link's limits on humidity are under a point apart, the lowest is put a
+  point under the highest, or the range becomes 0 to 1%, and the page says so.
 
 ## Open questions for the owner
 
@@ -30,9 +34,7 @@ only been tried in Chromium.
   dampers wide open so that they don't flutter. In hot air with no moisture at all, that takes up to
   29% more water for class A4, or nearly three times as much with a rise of 3 °C. Over the made-up
   years it came to under 1%, with the usual rise.
-- **Should limits with next to no width be refused?** With no evaporator and a range of humidity
-  under about 0.4%, mixing can miss the limits between two tenths of a degree, and the page then
-  runs the chiller. With equal dew points, zones that have no height aren't on the chart or its
+- **Should zones with no height be shown?** With equal dew points, they aren't on the chart or its
   legend.
 - **Is humidity below freezing given over ice?** The page takes it so, as ASHRAE does. Weather
   reports usually give it over water, and then the page finds about a fifth too little moisture at
@@ -114,6 +116,14 @@ on, these are proved, to the nearest 0.1 °C and 0.001 g/kg:
 **Chilling is chosen only when mixing and evaporation can't meet the limits.** It's proved that the
 chiller is off whenever any supply air, at a whole tenth of a degree, and any blend of the dampers
 would do without it. When it's on, no other setting, in steps of 0.1%, would give it less to do.
+
+**A narrow range of humidity never hides a mix that would do.** Real dampers can stop between two
+tenths of a degree. It's proved that if mixing can reach both, both are within the limits on
+temperature, and the air meets the other limits anywhere between them, then the page uses no chiller
+and no water. That leaves out the last part of a tenth before the outside damper gets to its
+minimum, which isn't tried however wide the limits are. It's also proved that the limits on humidity
+are always a point apart, and that one pushes the other no further than that. How a link is widened
+is tested.
 
 **A better plant never gets a worse answer.** It's proved that a colder coil, a larger chiller, an
 evaporator, a lower minimum of outside air or wider limits never make weather unreachable, and never

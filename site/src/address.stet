@@ -15,16 +15,18 @@ live inputs = link.write(state.scenario)
 task read_address {
   state.set_system(System.from_name(router.query("units") else "") else :metric)
   year.choose_climate(Climate.from_name(router.query("climate") else "") else :four_seasons)
-  if link.read(router.query("inputs") else "") is some(scenario) {
-    state.set_scenario(scenario)
+  if link.read(router.query("inputs") else "") is some(opened) {
+    state.set_scenario(opened.scenario)
+    if opened.is_humidity_widened {
+      warn("That link's range of humidity was too narrow, so it's been widened to one point.")
+    }
   } else {
-    toasts.show(
-      "That link is damaged, so these are the usual inputs.",
-      kind: :warning,
-      duration: 0s,
-    )
+    warn("That link is damaged, so these are the usual inputs.")
   }
 }
+
+// It stays until it's dismissed.
+fn warn(message: Str) { toasts.show(message, kind: :warning, duration: 0s) }
 
 task follow_inputs {
   restart on @inputs, @climate, state.system

@@ -131,13 +131,23 @@ test "one humidity target is kept a point wide, so that mixing can meet it" {
   expect figures(tab)[0] == damper and supply_temperature(tab) == supply
 }
 
+test "each limit on humidity leaves a point for the other, and refuses more" {
+  tab = open_tab("/")
+  enter(tab, "Lowest humidity", "94.1")
+  enter(tab, "Highest humidity", "0.9")
+  expect tab.texts(role(:alert)) == ["Enter 0 to 94%.", "Enter 1 to 95%."]
+  expect humidity_limits(tab) == ("0", "60")
+  enter(tab, "Lowest humidity", "94")
+  expect humidity_limits(tab) == ("94", "95")
+}
+
 test "limits that contradict each other are explained" {
   tab = open_tab("/")
   set_weather(tab, "6", "1")
   enter(tab, "Highest humidity", "10")
   expect explanation(tab)
     == "No air meets all of these limits at once. Try a wider dew point or a wider humidity."
-  enter(tab, "Highest humidity", "0")
+  enter(tab, "Highest humidity", "1")
   expect explanation(tab) == "No air meets all of these limits at once. Try a wider humidity."
 }
 

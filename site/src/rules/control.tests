@@ -45,15 +45,33 @@ test "a coil that's warmer than any supply is named, where less outside air woul
 }
 
 test "air that's damper than some of the limits isn't called too dry" {
-  // At exactly 45%, the supply may have 5.8 to 10 g/kg, but no tenth of a degree has just 7.4.
+  // From 44 to 45%, the supply may have 5.6 to 10 g/kg, and has 7.4 only near 22 °C.
+  design = Design { limits: narrowest_limits(440), coldest_coil: 160, has_evaporator: false }
+  expect decide_for(220, 7400, design).mode() == some(:mixing)
+
+  // Here the coil can't cool to the supply that has this air's moisture, or dry it for any other.
+  expect decide_for(300, 6000, Design { ..design, coldest_coil: 200 })
+    == :unreachable(:coil_too_warm)
+}
+
+fn narrowest_limits(lowest_humidity: Int) -> Limits {
+  usual = Guideline.recommended_2008.limits()
+  Limits { ..usual, lowest_humidity, highest_humidity: lowest_humidity + 10 }
+}
+
+// A tenth of a degree matters most where the air is coolest and dampest.
+test "with the narrowest range of humidity, cold air of every moisture within it is just mixed" {
   limits = Limits {
-    ..Guideline.recommended_2008.limits(),
-    lowest_humidity: 450,
-    highest_humidity: 450,
+    ..narrowest_limits(each(440, 940)),
+    lowest_temperature: 50,
+    highest_temperature: 100,
+    lowest_dew_point: -200,
   }
 
-  expect decide_for(220, 7400, Design { limits, coldest_coil: 160, has_evaporator: false })
-    == :unreachable(:too_humid)
+  plant = Plant(Design { limits, has_evaporator: false })
+  for moisture in plant.bands[0].driest..=plant.bands[50].dampest {
+    expect decide(plant, Air { temperature: 49, moisture }).mode() == some(:mixing)
+  }
 }
 
 test "a coil that can get colder still dries whatever it could before" {

@@ -9,6 +9,10 @@ pub type SupplyTemperature = Temperature where 50 <= it <= 450
 pub type SupplyDewPoint = Temperature where -200 <= it <= 300
 pub type SupplyHumidity = RelativeHumidity where it <= 950
 
+// No plant holds humidity closer than a percentage point. A narrower range could also fit between
+// two of the temperatures that are tried, as mixing_reach.stet explains.
+pub const least_humidity_range = 10
+
 pub data Limits {
   lowest_temperature: SupplyTemperature,
   highest_temperature: SupplyTemperature,
@@ -19,7 +23,7 @@ pub data Limits {
 }
   where lowest_temperature <= highest_temperature
     and lowest_dew_point <= highest_dew_point
-    and lowest_humidity <= highest_humidity
+    and lowest_humidity + least_humidity_range <= highest_humidity
 
 // This is what "meets the limits" means in every claim.
 pub fn Limits.allow(self, supply: Air, pressure: Pressure) -> Bool {
@@ -45,7 +49,7 @@ pub fn Limits.set_dew_points(edit self, lowest: SupplyDewPoint, highest: SupplyD
 }
 
 pub fn Limits.set_humidities(edit self, lowest: SupplyHumidity, highest: SupplyHumidity) {
-  require lowest <= highest
+  require lowest + least_humidity_range <= highest
 
   self = Limits { ..self, lowest_humidity: lowest, highest_humidity: highest }
 }

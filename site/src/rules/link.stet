@@ -1,4 +1,5 @@
 // Writes a scenario for the page's address, as in "temperature.315~heat.2000", and reads it back.
+import ./limits { SupplyHumidity, least_humidity_range }
 import ./scenario { Dial, Scenario }
 
 const no_evaporator = "no_evaporator"
@@ -19,17 +20,40 @@ pub fn write(scenario: Scenario) -> Text {
   parts.join("~")
 }
 
+pub data Opened { scenario: Scenario, is_humidity_widened: Bool = false }
+
 // This is none if any part is damaged, since half of a design would give a misleading answer.
-pub fn read(text: Str) -> Scenario? {
+pub fn read(text: Str) -> Opened? {
   var scenario = Scenario {}
+
+  // Older links have limits on humidity that are closer than the dials allow, so those two are
+  // gathered here, where they may meet.
+  var lowest = scenario.design.limits.lowest_humidity
+  var highest = scenario.design.limits.highest_humidity
   for part in text.split('~') {
     if part == no_evaporator {
       scenario.design.has_evaporator = false
     } else if not part.is_empty() {
-      (name, value) = part.cut('.')
-      if not scenario.turn(try Dial.from_name(name), try (try value).to_int()) { return none }
+      (name, digits) = part.cut('.')
+      (dial, value) = (try Dial.from_name(name), try (try digits).to_int())
+      if dial == :lowest_humidity {
+        lowest = try SupplyHumidity.of(value)
+        highest = max(highest, lowest)
+      } else if dial == :highest_humidity {
+        highest = try SupplyHumidity.of(value)
+        lowest = min(lowest, highest)
+      } else if not scenario.turn(dial, value) {
+        return none
+      }
     }
   }
 
-  scenario
+  is_humidity_widened = highest - lowest < least_humidity_range
+  if is_humidity_widened {
+    highest = max(highest, least_humidity_range)
+    lowest = highest - least_humidity_range
+  }
+
+  scenario.design.limits.set_humidities(lowest, highest)
+  Opened { scenario, is_humidity_widened }
 }

@@ -1,4 +1,5 @@
 // Everything that someone enters, and the numbered dials that they enter it with.
+import ./limits { least_humidity_range }
 import ./plant { Design }
 import ./units { Quantity }
 import ./weather { Humidity, Weather }
@@ -22,8 +23,8 @@ pub table Dial        | label: Str            | quantity: Quantity | least: Int 
   highest_temperature | "Highest temperature" | :temperature       | 50         | 450
   lowest_dew_point    | "Lowest dew point"    | :temperature       | -200       | 300
   highest_dew_point   | "Highest dew point"   | :temperature       | -200       | 300
-  lowest_humidity     | "Lowest humidity"     | :percentage        | 0          | 950
-  highest_humidity    | "Highest humidity"    | :percentage        | 0          | 950
+  lowest_humidity     | "Lowest humidity"     | :percentage        | 0          | 940
+  highest_humidity    | "Highest humidity"    | :percentage        | 10         | 950
   least_outside_air   | "Least outside air"   | :percentage        | 0          | 500
   chiller_capacity    | "Chiller capacity"    | :power             | 0          | 1_000_000
   coldest_coil        | "Coldest coil"        | :temperature       | 10         | 200
@@ -75,13 +76,13 @@ pub fn Scenario.reading(self, dial: Dial) -> Int? {
   value
 }
 
-// Returns false if the value is out of the dial's range. A limit that passes its partner pushes it
-// along, so the two can be typed in either order.
+// Returns false if the value is out of the dial's range. A limit that passes its partner, or comes
+// too close, pushes it along, so the two can be typed in either order.
 pub fn Scenario.turn(edit self, dial: Dial, value: Int) -> Bool {
   claim result == dial.takes(value)
   claim if result { @reading(dial) == value } else { identical(self, old self) }
 
-  // Nothing else that was entered changes, except that a limit may push its partner to this value.
+  // Nothing else that was entered changes, except that a limit may push its partner just clear.
   claim @design.has_evaporator == old @design.has_evaporator
   claim dial.measures_humidity() or @weather.humidity == old @weather.humidity
   claim every other: Dial {
@@ -89,7 +90,7 @@ pub fn Scenario.turn(edit self, dial: Dial, value: Int) -> Bool {
     other == dial
       or other.measures_humidity()
       or @reading(other) == before
-      or (is_pushed(other, dial, value, before else 0) and @reading(other) == value)
+      or is_pushed(other, dial, value, before else 0, @reading(other) else 0)
   }
 
   if not dial.takes(value) { return false }
@@ -107,8 +108,12 @@ pub fn Scenario.turn(edit self, dial: Dial, value: Int) -> Bool {
     :highest_temperature => limits.set_temperatures(min(value, limits.lowest_temperature), value)
     :lowest_dew_point => limits.set_dew_points(value, max(value, limits.highest_dew_point))
     :highest_dew_point => limits.set_dew_points(min(value, limits.lowest_dew_point), value)
-    :lowest_humidity => limits.set_humidities(value, max(value, limits.highest_humidity))
-    :highest_humidity => limits.set_humidities(min(value, limits.lowest_humidity), value)
+    :lowest_humidity => {
+      limits.set_humidities(value, max(value + least_humidity_range, limits.highest_humidity))
+    }
+    :highest_humidity => {
+      limits.set_humidities(min(value - least_humidity_range, limits.lowest_humidity), value)
+    }
     :least_outside_air => @design.least_outside_air = value
     :chiller_capacity => @design.chiller_capacity = value
     :coldest_coil => @design.coldest_coil = value
@@ -117,10 +122,12 @@ pub fn Scenario.turn(edit self, dial: Dial, value: Int) -> Bool {
   true
 }
 
-// Whether turning `dial` to `value` takes it past its partner, which stood at `before`.
-spec fn is_pushed(partner: Dial, dial: Dial, value: Int, before: Int) -> Bool {
-  (are_partners(dial, partner) and value > before)
-    or (are_partners(partner, dial) and value < before)
+// Turning `dial` to `value` moved its partner away, to one point off for humidity, and to the same
+// value for the others.
+spec fn is_pushed(partner: Dial, dial: Dial, value: Int, before: Int, after: Int) -> Bool {
+  gap = if dial is :lowest_humidity | :highest_humidity { 10 } else { 0 }
+  (are_partners(dial, partner) and after == value + gap and after > before)
+    or (are_partners(partner, dial) and after == value - gap and after < before)
 }
 
 spec fn are_partners(lowest: Dial, highest: Dial) -> Bool {

@@ -107,8 +107,14 @@ view LimitPair(name: Str, lowest: Dial, highest: Dial) {
   task follow_slider {
     restart on @slid
 
-    _ = state.turn(lowest, @slid.low)
-    _ = state.turn(highest, @slid.high)
+    // Only the thumb that moved is turned, or the other would push it back.
+    if @slid.low != @entered.low {
+      _ = state.turn(lowest, @slid.low)
+    } else {
+      _ = state.turn(highest, @slid.high)
+    }
+
+    @slid = @entered
   }
 
   <div class="pairs limit">
@@ -120,7 +126,7 @@ view LimitPair(name: Str, lowest: Dial, highest: Dial) {
       low_label="Slide the lowest {name}"
       high_label="Slide the highest {name}"
       min={lowest.least}
-      max={lowest.most}
+      max={highest.most}
       value={edit @slid}
     />
   </div>
