@@ -172,7 +172,8 @@ change to which mode is chosen has to be made there too, or the proof fails. cha
 geometry, year/ the hourly weather, and views/ the markup, with a style sheet beside each file.
 state.stet holds the inputs.
 
-The page uses Stet's look, icons, data_table, range_slider, toasts and uploads' file button. It
-leaves extra/zoomable, since a drag on the chart moves the weather and the scales grow by
+The page uses Stet's look, icons, data_table, toasts and uploads' file button. It leaves
+range_slider, whose thumbs can't push each other or announce anything but a bare whole number. It
+also leaves extra/zoomable, since a drag on the chart moves the weather and the scales grow by
 themselves, and extra/panes, since the chart has a fixed shape. Reset, and a guideline that replaces
 limits of your own, offer Undo in place of a dialog.

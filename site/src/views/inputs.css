@@ -10,5 +10,4 @@ small { font-size: 0.75rem; line-height: 1.35; }
 
 .pairs { display: grid; grid-template-columns: 1fr 1fr; gap: 8px 10px; }
 .limit { row-gap: 2px; }
-.slider { grid-column: 1 / -1; }
 .evaporator { align-self: start; margin-top: 1.8rem; font-size: 0.875rem; }

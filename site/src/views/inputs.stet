@@ -1,11 +1,11 @@
 // The panel of everything that can be entered.
 import icons { Icon }
-import widgets/range_slider { Range }
 import widgets/toasts
 import ../rules/limits { Guideline }
 import ../rules/scenario { Dial }
 import ../state
 import ./dial_field { DialField }
+import ./limit_slider { LimitSlider }
 
 pub view Inputs() {
   <aside class="inputs" aria-label="Inputs">
@@ -88,52 +88,16 @@ view LimitInputs() {
     </select>
     <LimitPair name="temperature" lowest={:lowest_temperature} highest={:highest_temperature}/>
     <LimitPair name="dew point" lowest={:lowest_dew_point} highest={:highest_dew_point}/>
-    <LimitPair name="humidity" lowest={:lowest_humidity} highest={:highest_humidity}/>
+    <LimitPair name="humidity" lowest={:lowest_humidity} highest={:highest_humidity} can_push/>
   </section>
 }
 
-view LimitPair(name: Str, lowest: Dial, highest: Dial) {
-  live entered = Range { low: limit(lowest), high: limit(highest) }
-
-  // The slider needs a var to move, so this one is kept in step with the limits both ways.
-  var slid = @entered
-
-  task follow_limits {
-    restart on @entered
-
-    @slid = @entered
-  }
-
-  task follow_slider {
-    restart on @slid
-
-    // Only the thumb that moved is turned, or the other would push it back.
-    if @slid.low != @entered.low {
-      _ = state.turn(lowest, @slid.low)
-    } else {
-      _ = state.turn(highest, @slid.high)
-    }
-
-    @slid = @entered
-  }
-
+view LimitPair(name: Str, lowest: Dial, highest: Dial, can_push: Bool = false) {
   <div class="pairs limit">
     <DialField dial={lowest}/>
     <DialField dial={highest}/>
-    <range_slider.Slider
-      class="slider"
-      aria-label="Range of {name}"
-      low_label="Slide the lowest {name}"
-      high_label="Slide the highest {name}"
-      min={lowest.least}
-      max={highest.most}
-      value={edit @slid}
-    />
+    <LimitSlider name={name} lowest={lowest} highest={highest} can_push={can_push}/>
   </div>
-}
-
-fn limit(dial: Dial) -> Int {
-  state.scenario.reading(dial) else panic("a limit always has a value")
 }
 
 view EquipmentInputs() {
