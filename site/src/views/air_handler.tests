@@ -1,4 +1,4 @@
-import test_tabs { BrowserTab, css, open_tab }
+import test_tabs { BoundingBox, BrowserTab, css, open_tab }
 import ../helpers { enter, set_weather }
 
 with test_tabs
@@ -50,4 +50,22 @@ test "fog drains at the intake, and not at the coil" {
   tab = open_tab("/")
   set_weather(tab, "10", "8.63")
   expect readings(tab, "fog") == ["176 L/h"] and readings(tab, "drain").is_empty()
+}
+
+fn is_inside(part: BoundingBox, whole: BoundingBox) -> Bool {
+  whole.x <= part.x
+    and part.x + part.width <= whole.x + whole.width
+    and whole.y <= part.y
+    and part.y + part.height <= whole.y + whole.height
+}
+
+test "the largest site's fan and fog show whole" {
+  tab = open_tab("/?units=us&inputs=heat.500000~rise.30~temperature.100~dew_point.150")
+  expect readings(tab, "fan") == ["287,655,292 cfm"] and readings(tab, "fog") == ["127,238 gal/h"]
+  for width in [1400, 390] {
+    tab.resize(width, 900)
+    diagram = tab.bounding_box(css(".air-handler svg"))
+    expect is_inside(tab.bounding_box(css("[data-part=fan] .reading")), diagram)
+    expect is_inside(tab.bounding_box(css("[data-part=fog] .reading")), diagram)
+  }
 }
