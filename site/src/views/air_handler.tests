@@ -69,3 +69,41 @@ test "the largest site's fan and fog show whole" {
     expect is_inside(tab.bounding_box(css("[data-part=fog] .reading")), diagram)
   }
 }
+
+// Each of these makes some figure as long as it gets, once there's enough heat.
+const strains: List<Text> = [
+  "lowest_temperature.450~highest_dew_point.300~temperature.300~moisture.40000",
+  "lowest_temperature.50~highest_dew_point.300~highest_humidity.950~temperature.100~moisture.400000",
+  "highest_temperature.450~highest_dew_point.300~temperature.600~moisture.0",
+  "least_outside_air.0~highest_temperature.450~temperature.-500~moisture.400000",
+  "temperature.320~moisture.22000",
+]
+
+test "every figure is inside the diagram, and clear of the others and of the equipment" {
+  set_time_limit(120s)
+  strain = each(strains)
+  tab = open_tab("/?inputs=pressure.60000~rise.30~chiller_capacity.1000000~{strain}")
+  for (heat, width) in [
+    ("1", 1400), ("3000", 340), ("30000", 1024), ("100000", 1800), ("500000", 390),
+  ] {
+    tab.resize(width, 900)
+    enter(tab, "Server heat", heat)
+    for system in ["°F", "°C"] {
+      tab.click(system)
+      expect tab.count(css(".stalled")) == 0
+      expect_all_whole(tab)
+    }
+  }
+}
+
+fn expect_all_whole(tab: BrowserTab) {
+  diagram = tab.bounding_box(css(".air-handler svg"))
+  expect tab.bounding_boxes(css(".air-handler text")).all(text => is_inside(text, diagram))
+
+  figures = tab.bounding_boxes(css(".air-handler .reading"))
+  equipment = tab.bounding_boxes(css(".air-handler :is(rect:not(.server), .housing)"))
+  for figure in figures {
+    expect figures.count(other => other.overlaps(figure)) == 1
+    expect not equipment.any(part => part.overlaps(figure))
+  }
+}
