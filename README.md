@@ -162,7 +162,7 @@ These are only tested:
   units, and reading links and EPW files. The EPW files in the tests are generated, and no published
   one was to hand.
 - All that's drawn. Page tests read back the figures, the tables, the chart, the diagram and the
-  calendar.
+  calendar. They measure that the diagram's figures show whole, with long ones in smaller type.
 
 ## The code
 

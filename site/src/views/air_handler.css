@@ -1,4 +1,5 @@
-svg { display: block; width: 100%; max-width: 380px; margin: 0 auto; }
+/* With an unusually wide font, a figure spills into the margin and isn't cut off. */
+svg { display: block; width: 100%; max-width: 380px; margin: 0 auto; overflow: visible; }
 
 .duct { fill: none; stroke: color-mix(in oklab, var(--foreground) 8%, var(--background)); stroke-width: 46; }
 .stream { fill: none; stroke: color-mix(in oklch, #f7a072 var(--warmth), #7cc0f0); }
@@ -21,7 +22,8 @@ rect, .housing { fill: var(--background); stroke: currentColor; stroke-width: 1.
 
 text { font-size: 12px; text-anchor: end; font-variant-numeric: tabular-nums; }
 .name { fill: var(--muted-foreground); }
-.reading { fill: currentColor; font-size: 15px; font-weight: 650; }
+/* A long figure shrinks to fit the 96px beside the duct, at 0.58em a character. */
+.reading { fill: currentColor; font-size: min(15px, 96px / (0.58 * var(--characters))); font-weight: 650; }
 .middle { text-anchor: middle; }
 .stalled { fill: var(--foreground); font-size: 15px; font-weight: 650; }
 .thermometer rect { stroke: var(--border); stroke-width: 1; }

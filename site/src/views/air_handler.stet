@@ -182,5 +182,7 @@ view Servers() {
 
 view Caption(name: Str, reading: Str, x: F64, y: F64) {
   <text class="name" x={x} y={y - 4.0}>{name}</text>
-  <text class="reading" x={x} y={y + 13.0}>{reading}</text>
+  <text class="reading" x={x} y={y + 13.0} style.--characters={reading.char_count()}>
+    {reading}
+  </text>
 }
