@@ -272,3 +272,10 @@ test "the lines of humidity and of wet bulb are where the air has those values" 
   // From saturation at 20 °C, each degree is 0.41 g/kg less.
   expect passes_through(tab, ".wet-bulb[d^='M{coordinates(20.0, 14.695)}']", 50.0, 2.395)
 }
+
+test "the fog's label is clear of the legend's hint" {
+  tab = open_tab("/?units=us&inputs=temperature.100~dew_point.150")
+  tab.resize(1400, 900)
+  expect tab.texts(css(".fog text")) == ["21.1 gr/lb condenses"]
+  expect not tab.bounding_box(css(".fog text")).overlaps(tab.bounding_box(css("figcaption")))
+}
