@@ -1,4 +1,4 @@
-import test_tabs { BrowserTab, css }
+import test_tabs { BoundingBox, BrowserTab, css }
 
 pub fn enter(tab: BrowserTab, label: Str, text: Str) {
   tab.type(label, text)
@@ -19,6 +19,13 @@ pub fn supply_temperature(tab: BrowserTab) -> Text { tab.texts(css(".thermometer
 
 pub fn humidity_limits(tab: BrowserTab) -> (Text, Text) {
   (tab.value("Lowest humidity"), tab.value("Highest humidity"))
+}
+
+pub fn is_inside(part: BoundingBox, whole: BoundingBox) -> Bool {
+  whole.x <= part.x
+    and part.x + part.width <= whole.x + whole.width
+    and whole.y <= part.y
+    and part.y + part.height <= whole.y + whole.height
 }
 
 // `readings` gives an hour's temperature, dew point, humidity and pressure.

@@ -1,5 +1,5 @@
-import test_tabs { BoundingBox, BrowserTab, css, open_tab }
-import ../helpers { enter, set_weather }
+import test_tabs { BrowserTab, css, open_tab }
+import ../helpers { enter, is_inside, set_weather }
 
 with test_tabs
 
@@ -50,13 +50,6 @@ test "fog drains at the intake, and not at the coil" {
   tab = open_tab("/")
   set_weather(tab, "10", "8.63")
   expect readings(tab, "fog") == ["176 L/h"] and readings(tab, "drain").is_empty()
-}
-
-fn is_inside(part: BoundingBox, whole: BoundingBox) -> Bool {
-  whole.x <= part.x
-    and part.x + part.width <= whole.x + whole.width
-    and whole.y <= part.y
-    and part.y + part.height <= whole.y + whole.height
 }
 
 test "the largest site's fan and fog show whole" {

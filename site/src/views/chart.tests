@@ -1,5 +1,5 @@
 import test_tabs { BrowserTab, css, open_tab }
-import ../helpers { enter, set_weather, verdict }
+import ../helpers { enter, is_inside, set_weather, verdict }
 import ../rules/mode { Mode, all_zones, zone_name }
 
 with test_tabs
@@ -278,4 +278,24 @@ test "the fog's label is clear of the legend's hint" {
   tab.resize(1400, 900)
   expect tab.texts(css(".fog text")) == ["21.1 gr/lb condenses"]
   expect not tab.bounding_box(css(".fog text")).overlaps(tab.bounding_box(css("figcaption")))
+}
+
+// The legend takes the most of the chart at 668 px, and any narrower it goes underneath.
+test "wherever there's fog, its label is whole, and clear of the legend" {
+  set_time_limit(120s)
+  tab = open_tab("/?units=us")
+  tab.resize(each(390, 668, 1400), 900)
+  expect tab.count(css("figcaption button")) == 8
+  for grains in ["30", "45", "55", "75", "130", "195", "2800"] {
+    enter(tab, "Moisture", grains)
+    for fahrenheit in ["-58", "14", "32", "44", "52", "60", "70", "80", "88", "140"] {
+      enter(tab, "Temperature", fahrenheit)
+      if tab.count(css(".fog")) == 0 { break }
+      label = tab.bounding_box(css(".fog text"))
+      expect not label.overlaps(tab.bounding_box(css("figcaption")))
+      expect is_inside(label, tab.bounding_box(css(".chart > svg")))
+    }
+  }
+
+  expect tab.count(css(".fog")) == 1
 }
