@@ -162,7 +162,8 @@ These are only tested:
   units, and reading links and EPW files. The EPW files in the tests are generated, and no published
   one was to hand.
 - All that's drawn. Page tests read back the figures, the tables, the chart, the diagram and the
-  calendar. They measure that the diagram's figures show whole, with long ones in smaller type.
+  calendar. They measure that the diagram's figures show whole, with long ones in smaller type,
+  and that the fog's label keeps clear of the chart's legend.
 
 ## The code
 

@@ -12,6 +12,10 @@ pub const right = 786.0
 pub const top = 12.0
 pub const bottom = 556.0
 
+// On a wide chart the legend lies over the top left corner, and keeps within these.
+pub const legend_right = 290.0
+pub const legend_bottom = 440.0
+
 pub data Point { x: F64, y: F64 }
 
 pub data Frame {

@@ -299,3 +299,13 @@ test "wherever there's fog, its label is whole, and clear of the legend" {
 
   expect tab.count(css(".fog")) == 1
 }
+
+test "a fog's label that makes way for the legend doesn't cover the route" {
+  tab = open_tab("/")
+  tab.resize(each(390, 668, 1400), 900)
+  for (celsius, grams) in [("0", "6.5"), ("10", "7.8"), ("20", "15")] {
+    set_weather(tab, celsius, grams)
+    label = tab.bounding_box(css(".fog text"))
+    expect not tab.bounding_boxes(css(".stop")).any(stop => stop.overlaps(label))
+  }
+}

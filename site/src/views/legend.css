@@ -10,8 +10,9 @@ p { margin: 0 6px; font-size: 0.75rem; }
 .muted { grid-column: 1 / -1; }
 .limits-key::before { content: ""; width: 14px; height: 14px; border: 2px solid var(--limits); }
 
-/* No air lies above the saturation curve, which leaves room there. */
-@container (width >= 640px) {
+/* No air lies above the saturation curve, which leaves room there. This width is in rem, as the
+   legend's is, so that it keeps to the corner that chart/frame.stet gives it. */
+@container (width >= 40rem) {
   figcaption { position: absolute; top: 0; left: 0; grid-template-columns: auto; margin: 0; pointer-events: none; }
   button { pointer-events: auto; }
   p { max-width: 12rem; }

@@ -30,4 +30,12 @@ text {
 [data-side="before"] { transform: translateX(-14px); text-anchor: end; }
 
 .fall { stroke: var(--water); stroke-width: 2; stroke-dasharray: 3 4; }
+.leader { display: none; stroke: var(--water); stroke-opacity: 0.35; }
 .drop, .fog text { fill: var(--water); }
+
+/* From this width up, legend.css lays the legend over the chart. */
+@container (width >= 40rem) {
+  .leader { display: inline; }
+  .shifted { translate: var(--shift); }
+  .shifted text { transform: translateX(14px); text-anchor: start; }
+}

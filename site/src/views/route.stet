@@ -1,15 +1,14 @@
 // The air's route, drawn over the chart.
+import ../chart/fog { fog_mark }
 import ../chart/frame { Frame }
 import ../chart/route { Leg, Stop, legs, stops }
-import ../rules/air { Air }
 import ../rules/operation { Operation }
-import ../rules/stage { Stage }
 import ../state
 
 pub view Route(operation: Operation, frame: Frame) {
   <g class="route">
     for leg in legs(operation) { <LegLine leg={leg} frame={frame}/> }
-    if operation.outside.condensed() > 0 { <Fog outside={operation.outside} frame={frame}/> }
+    if operation.outside.condensed() > 0 { <Fog operation={operation} frame={frame}/> }
     for stop in stops(operation, frame).reversed() { <StopMark stop={stop}/> }
   </g>
 }
@@ -40,17 +39,22 @@ view StopMark(stop: Stop) {
 }
 
 // The air stays on the saturation curve, and the rest of its water is drawn as a drop above it.
-view Fog(outside: Stage, frame: Frame) {
-  live air = frame.point(outside.air)
-  live drop = frame.point(Air { ..outside.air, moisture: outside.arriving })
+view Fog(operation: Operation, frame: Frame) {
+  live mark = fog_mark(operation, frame)
+  live (drop, label) = (@mark.drop, @mark.label)
 
   <g class="fog">
-    <path class="fall" d="M{@drop.x} {@drop.y}V{@air.y}"/>
+    <path class="fall" d="M{@drop.x} {@drop.y}V{@mark.air.y}"/>
+    if @mark.shift is some(shift) {
+      <path class="leader" d="M{@drop.x} {@drop.y}L{@label.x + shift + 10.0} {@label.y}"/>
+    }
     <g transform="translate({@drop.x} {@drop.y})">
-      <g class="scaled">
-        <path class="drop" d="M0 -10C3 -5 6 -2 6 2A6 6 0 0 1 -6 2C-6 -2 -3 -5 0 -10Z"/>
-        <text data-side={if @drop.x < 220.0 { "after" } else { "before" }}>
-          "{state.unit(:moisture).amount(F64(outside.condensed()))} condenses"
+      <path class="drop scaled" d="M0 -10C3 -5 6 -2 6 2A6 6 0 0 1 -6 2C-6 -2 -3 -5 0 -10Z"/>
+    </g>
+    <g transform="translate({@label.x} {@label.y})">
+      <g class="scaled" class.shifted={@mark.shift is not none} style.--shift="{@mark.shift else 0.0}px">
+        <text data-side={@mark.side.name}>
+          "{state.unit(:moisture).amount(F64(operation.outside.condensed()))} condenses"
         </text>
       </g>
     </g>
