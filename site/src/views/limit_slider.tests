@@ -85,3 +85,17 @@ test "a press on the track moves the nearer thumb" {
   drag(tab, 24.0 + 126.0, 24.0 + 126.0)
   expect humidity_limits(tab) == ("23.5", "48")
 }
+
+// A screen reader falls back on the bare value.
+fn announced(tab: BrowserTab, slider: Str) -> Text {
+  tab.attribute(slider, "aria-valuetext") else tab.value(slider)
+}
+
+test "a slider announces its limit in the units that are shown" {
+  tab = open_tab("/")
+  expect announced(tab, "Slide the lowest temperature") == "18 °C"
+  expect announced(tab, "Slide the highest humidity") == "60%"
+  tab.click("°F")
+  expect announced(tab, "Slide the lowest temperature") == "64.4 °F"
+  expect announced(tab, "Slide the highest humidity") == "60%"
+}
