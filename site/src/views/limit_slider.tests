@@ -1,5 +1,5 @@
 import test_tabs { BrowserTab, css, open_tab }
-import ../helpers { humidity_limits }
+import ../helpers { enter, humidity_limits }
 
 with test_tabs
 
@@ -98,4 +98,34 @@ test "a slider announces its limit in the units that are shown" {
   tab.click("°F")
   expect announced(tab, "Slide the lowest temperature") == "64.4 °F"
   expect announced(tab, "Slide the highest humidity") == "60%"
+}
+
+const limit_fields: List<Text> = [
+  "Lowest temperature", "Highest temperature", "Lowest dew point", "Highest dew point",
+  "Lowest humidity", "Highest humidity",
+]
+
+fn expect_sliders_match_fields(tab: BrowserTab) {
+  expect tab.count(css("input[type=range]")) == limit_fields.size
+  for field in limit_fields {
+    unit = tab.texts(css("input[aria-label='{field}'] + span")).join("")
+    shown = if unit == "%" { "{tab.value(field)}%" } else { "{tab.value(field)} {unit}" }
+    expect announced(tab, "Slide the {field.lower_ascii()}") == shown
+  }
+}
+
+test "every slider announces its field's number and unit, however the limit was set" {
+  tab = open_tab("/?units={each("metric", "us")}&inputs=lowest_dew_point.-178~highest_humidity.3")
+  expect_sliders_match_fields(tab)
+  for field in limit_fields {
+    enter(tab, field, "42")
+    expect_sliders_match_fields(tab)
+    for key in ["left", "end", "home"] {
+      tab.press_in("Slide the {field.lower_ascii()}", key)
+      expect_sliders_match_fields(tab)
+    }
+  }
+
+  tab.type("Guideline", "ASHRAE allowable, class A1")
+  expect_sliders_match_fields(tab)
 }
