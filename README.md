@@ -17,7 +17,8 @@ only been tried in Chromium.
   plots each stage of the air. The chart's colors show the mode that every other weather would need.
 - **Set the limits** by typing or sliding. The lowest humidity takes 0 to 94%, and the highest 1 to
   95%. They stay at least one point apart, so one that comes closer pushes the other along. The two
-  temperatures may be equal, and so may the two dew points.
+  temperatures may be equal, and so may the two dew points. A screen reader gets the same number and
+  unit from a slider as from its field.
 - **Try a whole year.** Open your site's EPW weather file, or pick one of six made-up climates, to
   get hours, water and chilling by mode. Pick any hour of the calendar to see it on the chart.
   A file sets the air pressure to its mean, and the year warns you while it's at any other.

@@ -68,6 +68,9 @@ pub fn Unit.number(self, stored: Int) -> Text { format_number(@shortest(stored),
 
 pub fn Unit.reading(self, stored: Int) -> Text { @with_symbol(@number(stored)) }
 
+// A reading as its field shows it, such as "18 °C".
+pub fn Unit.entry(self, stored: Int) -> Text { @with_symbol("{@shortest(stored)}") }
+
 // An amount that was worked out, and so isn't a whole number of any unit.
 pub fn Unit.amount(self, stored: F64) -> Text {
   @with_symbol(format_amount(@from_stored(stored), @places))

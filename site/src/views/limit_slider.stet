@@ -30,6 +30,7 @@ view Thumb(dial: Dial, label: Str, on.slide: Int) {
   <input
     type="range"
     aria-label={label}
+    aria-valuetext={state.unit(dial.quantity).entry(limit(dial))}
     min={dial.least}
     max={dial.most}
     value={limit(dial)}
