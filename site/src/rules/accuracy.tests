@@ -32,6 +32,20 @@ test "the most is where the driest, hottest air is wetted and then chilled" {
   expect (gap else 0.0).is_near(95.3, 0.1)
 }
 
+// The page's note on enthalpy quotes the last of these.
+test "the gap grows as the rise shrinks, to 678 kW against 327 in dry air at 55 °C" {
+  loads = [120, 60, 30].map(rise => {
+    design = Design { rise }
+    operation = operate(Plant(design), Weather { temperature: 550, humidity: :moisture(0) })
+    treatment = operation.treatment else panic("it's reachable")
+    removed = kilojoules(treatment.mixed.air) - kilojoules(treatment.supply().air)
+    kilograms_a_second = 1000.0 / (0.1025 * F64(rise))
+    (figures_for(operation, design)?.chiller_load else 0, (removed * kilograms_a_second).round())
+  })
+
+  expect loads == [(170, 82.0), (339, 163.0), (678, 327.0)]
+}
+
 // The edge is where the weather has as much heat as the warmest, dampest supply.
 test "with the usual inputs, the chillers come on up to 1.1 °C sooner than by ASHRAE's formula" {
   plant = Plant(Design {})

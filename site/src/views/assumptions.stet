@@ -1,6 +1,10 @@
 // What someone should know before they rely on the numbers.
+import ../state
 
 pub view Assumptions() {
+  live (rise, outdoors) =
+    (state.unit(:temperature_rise).entry(30), state.unit(:temperature).entry(550))
+
   <section class="assumptions">
     <h2>"How it's worked out"</h2>
     <dl>
@@ -23,7 +27,13 @@ pub view Assumptions() {
       </Assumption>
       <Assumption name="Enthalpy is linear">
         "With the usual inputs, the chiller's load may be up to 3% of the servers' heat below what ASHRAE's "
-        "formula gives for the same stages, or about 10% above it in very hot, dry weather."
+        "formula gives for the same stages, or about 10% above it in very hot, dry weather. "
+        "The error grows as the rise shrinks. With 1,000 kW of servers and a rise of {@rise}, in perfectly "
+        "dry air at {@outdoors}, this page gives 678 kW where the formula gives 327 kW."
+      </Assumption>
+      <Assumption name="Humidity below freezing is over ice">
+        "Below freezing, humidity is taken over ice, as ASHRAE does, so a dew point there is a frost point. "
+        "Weather reports usually give it over water, and the page then finds too little moisture."
       </Assumption>
     </dl>
   </section>
