@@ -26,21 +26,19 @@ only been tried in Chromium.
   hold a weather file. If a link's limits on humidity are under a point apart, the lowest is put a
   point under the highest, or the range becomes 0 to 1%, and the page says so.
 
-## Open questions for the owner
+## Limits
 
-- **Should enthalpy follow ASHRAE's formula?** It's linear, which is what lets the rules be proved.
-  The gap grows as the rise shrinks. With a rise of 3 °C, in dry air at 55 °C, the page gives 678 kW
-  where the formula gives about 330. Spot checks put the water use from 1% under to 3.5% over.
-- **Should the very least water be used?** Under a floor on relative humidity, the page keeps the
+- **Enthalpy is linear,** which is what lets the rules be proved. The gap from ASHRAE's formula
+  grows as the rise shrinks. With a rise of 3 °C, in dry air at 55 °C, the page gives 678 kW where
+  the formula gives 327. Spot checks put the water use from 1% under to 3.5% over.
+- **Steady dampers can take more water.** Under a floor on relative humidity, the page keeps the
   dampers wide open so that they don't flutter. In hot air with no moisture at all, that takes up to
   29% more water for class A4, or nearly three times as much with a rise of 3 °C. Over the made-up
   years it came to under 1%, with the usual rise.
-- **Should zones with no height be shown?** With equal dew points, they aren't on the chart or its
-  legend.
-- **Is humidity below freezing given over ice?** The page takes it so, as ASHRAE does. Weather
-  reports usually give it over water, and then the page finds about a fifth too little moisture at
-  −20 °C.
-- **Should more be kept?** A reload drops the weather file. A click on the chart or the calendar
+- **Zones with no height aren't on the chart or its legend,** as happens with equal dew points.
+- **Humidity below freezing is over ice,** as ASHRAE takes it. Weather reports usually give it over
+  water, and then the page finds about a fifth too little moisture at −20 °C.
+- **Some things aren't kept.** A reload drops the weather file. A click on the chart or the calendar
   replaces the typed weather, with no Undo, and an Undo also takes back what was typed since. A link
   that's cut off inside a number is read as a smaller number.
 
