@@ -120,9 +120,9 @@ would do without it. When it's on, no other setting, in steps of 0.1%, would giv
 tenths of a degree. It's proved that if mixing can reach both, both are within the limits on
 temperature, and the air meets the other limits anywhere between them, then the page uses no chiller
 and no water. That leaves out the last part of a tenth before the outside damper gets to its
-minimum, which isn't tried however wide the limits are. It's also proved that the limits on humidity
-are always a point apart, and that one pushes the other no further than that. How a link is widened
-is tested.
+minimum, which isn't tried however wide the limits are. The limits' type keeps the two humidities a
+point apart, and it's proved that one pushes the other no further than that. How a link is widened,
+and what the sliders pass on, is only tested.
 
 **A better plant never gets a worse answer.** It's proved that a colder coil, a larger chiller, an
 evaporator, a lower minimum of outside air or wider limits never make weather unreachable, and never

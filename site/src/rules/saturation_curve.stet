@@ -71,8 +71,6 @@ pub proof fn point_outweighs_tenth(
 ) {
   require 10 <= temperature < 700 and lower + 10 <= higher
   claim moisture_at(temperature + 1, lower, pressure) <= moisture_at(temperature, higher, pressure)
-
-  curve_rises_slowly(saturation_curve, temperature, lower, higher)
 }
 
 // A straight line that leaves the curve at `cold`, and passes through air of up to 95% humidity,
@@ -109,16 +107,6 @@ proof fn curve_rises(curve: Curve, cool: Temperature, warm: Temperature) {
   decreases warm - cool
 
   if cool < warm { curve_rises(curve, cool, warm - 1) }
-}
-
-proof fn curve_rises_slowly(
-  curve: Curve,
-  at: Temperature,
-  lower: RelativeHumidity,
-  higher: RelativeHumidity,
-) {
-  require 10 <= at < 700 and lower + 10 <= higher
-  claim curve.at(at + 1) * lower <= curve.at(at) * higher
 }
 
 proof fn more_vapor_is_more_water(less: VaporPressure, more: VaporPressure, pressure: Pressure) {

@@ -52,7 +52,11 @@ view Fog(operation: Operation, frame: Frame) {
       <path class="drop scaled" d="M0 -10C3 -5 6 -2 6 2A6 6 0 0 1 -6 2C-6 -2 -3 -5 0 -10Z"/>
     </g>
     <g transform="translate({@label.x} {@label.y})">
-      <g class="scaled" class.shifted={@mark.shift is not none} style.--shift="{@mark.shift else 0.0}px">
+      <g
+        class="scaled"
+        class.shifted={@mark.shift is not none}
+        style.--shift="{@mark.shift else 0.0}px"
+      >
         <text data-side={@mark.side.name}>
           "{state.unit(:moisture).amount(F64(operation.outside.condensed()))} condenses"
         </text>
