@@ -22,9 +22,16 @@ only been tried in Chromium.
 - **Try a whole year.** Open your site's EPW weather file, or pick one of six made-up climates, to
   get hours, water and chilling by mode. Pick any hour of the calendar to see it on the chart.
   A file sets the air pressure to its mean, and the year warns you while it's at any other.
-- **Share it.** The address holds the inputs, so a link or a bookmark brings them back. It doesn't
-  hold a weather file. If a link's limits on humidity are under a point apart, the lowest is put a
-  point under the highest, or the range becomes 0 to 1%, and the page says so.
+- **Price the year.** The bill gives the chiller's and the fans' electricity, the water bought and
+  the cost, beside those of chillers alone. The page also says what size of chiller the year needs,
+  with a button that enters it, and counts the unreachable hours by their reasons.
+- **Compare two designs.** "Keep this design" keeps every input but the outdoor weather, the air
+  pressure and the two prices, which both designs share, as they do the year. The kept design gets
+  its own column, and the inputs that differ are listed. "Swap" exchanges the two, and "Forget"
+  drops the kept one. Reset leaves it alone.
+- **Share it.** The address holds the inputs and the kept design, so a link or a bookmark brings
+  them back. It doesn't hold a weather file. If a link's limits on humidity are under a point apart,
+  the lowest is put a point under the highest, or the range becomes 0 to 1%, and the page says so.
 
 ## Limits
 
@@ -63,6 +70,30 @@ SPEC.md leaves these open, so they were decided here.
   1.3 kJ/kg of ASHRAE's formula. The next section says what that does to the chiller's load.
 - Air is counted in steps of 0.1 °C and 0.001 g/kg. The ASHRAE envelopes and the handbook's values
   in the tests were written from memory, so check the limits against your own copy.
+
+## The bill
+
+- The chiller uses its load divided by its COP. That follows the outdoor temperature, in a straight
+  line from 10 to 35 °C, and is level beyond them. The fans use the hour's airflow times the fan
+  power. Water bought is water evaporated, times cycles ÷ (cycles − 1).
+- Each is added up hour by hour, and rounded only for display. Money has no currency sign. Pumps,
+  cooling towers and demand charges are left out.
+- "Chillers alone" is a sealed room whose chiller takes all the servers' heat. It has the current
+  design's COP and fan electricity, and no water.
+- A saving is also given as a percentage of the other's cost, unless that's zero.
+- An hour that's unreachable only because the chiller is too small is priced as if it were large
+  enough. Any other hour that's unreachable, for either design, is left out of every column. With
+  no hour to price, the bill has dashes and no saving.
+- The chiller needed is the least capacity, in whole kilowatts, that's never too small in the whole
+  year. It and the unreachable hours are each design's own, whichever hours are priced.
+
+These must always hold:
+
+- Costs are only ever compared over the same hours, and a chiller's capacity never changes a cost.
+- With the chiller needed, no hour is unreachable for want of capacity. With any less, at least one
+  is.
+- The COPs, the fan power, the cycles, the prices and the kept design never change a mode, a damper
+  position, the water use or a load.
 
 ## The rules, and what's proved
 
