@@ -250,7 +250,7 @@ test "limits of your own can be brought back after a guideline has replaced them
 fn design_fields(tab: BrowserTab) -> List<Text> {
   Dial.all
     .filter(dial => dial != :temperature and not dial.measures_humidity())
-    .map(dial => tab.value(dial.label))
+    .map(dial => tab.value(dial.label_in(:metric)))
 }
 
 test "no button and no choice from a list loses a design that was entered" {

@@ -1,33 +1,52 @@
 // Everything that someone enters, and the numbered dials that they enter it with.
 import ./limits { least_humidity_range }
 import ./plant { Design }
-import ./units { Quantity }
+import ./running_cost { Efficiency, Prices, cool_rating, hot_rating }
+import ./units { Quantity, System }
 import ./weather { Humidity, Weather }
 
 pub data Scenario {
   design: Design = Design {},
   weather: Weather = Weather { temperature: 60, humidity: :relative(450) },
+  efficiency: Efficiency = Efficiency {},
+  prices: Prices = Prices {},
 }
 
 // The range is in the units that the rules keep.
-pub table Dial        | label: Str            | quantity: Quantity | least: Int | most: Int {
-  temperature         | "Temperature"         | :temperature       | -500       | 600
-  relative_humidity   | "Relative humidity"   | :percentage        | 0          | 1000
-  dew_point           | "Dew point"           | :temperature       | -600       | 600
-  wet_bulb            | "Wet bulb"            | :temperature       | -600       | 600
-  moisture            | "Moisture"            | :moisture          | 0          | 400_000
-  pressure            | "Air pressure"        | :pressure          | 60_000     | 110_000
-  heat                | "Server heat"         | :power             | 1          | 500_000
-  rise                | "Rise across servers" | :temperature_rise  | 30         | 250
-  lowest_temperature  | "Lowest temperature"  | :temperature       | 50         | 450
-  highest_temperature | "Highest temperature" | :temperature       | 50         | 450
-  lowest_dew_point    | "Lowest dew point"    | :temperature       | -200       | 300
-  highest_dew_point   | "Highest dew point"   | :temperature       | -200       | 300
-  lowest_humidity     | "Lowest humidity"     | :percentage        | 0          | 940
-  highest_humidity    | "Highest humidity"    | :percentage        | 10         | 950
-  least_outside_air   | "Least outside air"   | :percentage        | 0          | 500
-  chiller_capacity    | "Chiller capacity"    | :power             | 0          | 1_000_000
-  coldest_coil        | "Coldest coil"        | :temperature       | 10         | 200
+pub table Dial        | label: Str                | quantity: Quantity | least: Int | most: Int {
+  temperature         | "Temperature"             | :temperature       | -500       | 600
+  relative_humidity   | "Relative humidity"       | :percentage        | 0          | 1000
+  dew_point           | "Dew point"               | :temperature       | -600       | 600
+  wet_bulb            | "Wet bulb"                | :temperature       | -600       | 600
+  moisture            | "Moisture"                | :moisture          | 0          | 400_000
+  pressure            | "Air pressure"            | :pressure          | 60_000     | 110_000
+  heat                | "Server heat"             | :power             | 1          | 500_000
+  rise                | "Rise across servers"     | :temperature_rise  | 30         | 250
+  lowest_temperature  | "Lowest temperature"      | :temperature       | 50         | 450
+  highest_temperature | "Highest temperature"     | :temperature       | 50         | 450
+  lowest_dew_point    | "Lowest dew point"        | :temperature       | -200       | 300
+  highest_dew_point   | "Highest dew point"       | :temperature       | -200       | 300
+  lowest_humidity     | "Lowest humidity"         | :percentage        | 0          | 940
+  highest_humidity    | "Highest humidity"        | :percentage        | 10         | 950
+  least_outside_air   | "Least outside air"       | :percentage        | 0          | 500
+  chiller_capacity    | "Chiller capacity"        | :power             | 0          | 1_000_000
+  coldest_coil        | "Coldest coil"            | :temperature       | 10         | 200
+  cool_cop            | "Chiller COP"             | :ratio             | 10         | 150
+  hot_cop             | "Chiller COP"             | :ratio             | 10         | 150
+  fan_power           | "Fan power"               | :fan_power         | 0          | 500
+  cycles              | "Cycles of concentration" | :ratio             | 20         | 100
+  electricity_price   | "Electricity price"       | :electricity_price | 0          | 1_000_000
+  water_price         | "Water price"             | :water_price       | 0          | 10_000_000
+}
+
+// A COP is named for the temperature that it's given at.
+pub fn Dial.label_in(self, system: System) -> Text {
+  degrees = Quantity.temperature.unit(system)
+  match self {
+    :cool_cop => "{@label} at {degrees.entry(cool_rating)}"
+    :hot_cop => "{@label} at {degrees.entry(hot_rating)}"
+    else => @label
+  }
 }
 
 pub fn Dial.takes(self, value: Int) -> Bool { @least <= value <= @most }
@@ -71,6 +90,12 @@ pub fn Scenario.reading(self, dial: Dial) -> Int? {
     :least_outside_air => @design.least_outside_air
     :chiller_capacity => @design.chiller_capacity
     :coldest_coil => @design.coldest_coil
+    :cool_cop => @efficiency.cool_cop
+    :hot_cop => @efficiency.hot_cop
+    :fan_power => @efficiency.fan_power
+    :cycles => @efficiency.cycles
+    :electricity_price => @prices.electricity
+    :water_price => @prices.water
   }
 
   value
@@ -91,6 +116,12 @@ pub fn Scenario.turn(edit self, dial: Dial, value: Int) -> Bool {
       or other.measures_humidity()
       or @reading(other) == before
       or is_pushed(other, dial, value, before else 0, @reading(other) else 0)
+  }
+
+  // How the plant runs follows from the design and the weather, and the bill's dials change
+  // neither.
+  claim if dial is :cool_cop | :hot_cop | :fan_power | :cycles | :electricity_price | :water_price {
+    @design == old @design and @weather == old @weather
   }
 
   if not dial.takes(value) { return false }
@@ -117,6 +148,12 @@ pub fn Scenario.turn(edit self, dial: Dial, value: Int) -> Bool {
     :least_outside_air => @design.least_outside_air = value
     :chiller_capacity => @design.chiller_capacity = value
     :coldest_coil => @design.coldest_coil = value
+    :cool_cop => @efficiency.cool_cop = value
+    :hot_cop => @efficiency.hot_cop = value
+    :fan_power => @efficiency.fan_power = value
+    :cycles => @efficiency.cycles = value
+    :electricity_price => @prices.electricity = value
+    :water_price => @prices.water = value
   }
 
   true

@@ -29,6 +29,19 @@ test "typing a temperature as it's shown doesn't change it" {
   for stored in -600..=700 { expect unit.to_stored(unit.shortest(stored)) == stored }
 }
 
+test "nor does typing a fan power or a price" {
+  (quantity, most) = each(
+    (Quantity.fan_power, 500),
+    (Quantity.electricity_price, 1_000_000),
+    (Quantity.water_price, 10_000_000),
+  )
+
+  unit = quantity.unit(each(System.all))
+  for step in 0..=500 {
+    for stored in [step, most - step] { expect unit.to_stored(unit.shortest(stored)) == stored }
+  }
+}
+
 test "a little is never shown as nothing" {
   expect [0.0, 0.001, 0.04, 2.44, 1234.5].map(amount => format_amount(amount))
     == ["0", "<0.01", "0.04", "2.4", "1,235"]

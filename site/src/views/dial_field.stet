@@ -6,6 +6,7 @@ import ../state
 pub view DialField(dial: Dial, label: Str = "") {
   var is_refused = false
 
+  live name = dial.label_in(state.system)
   live unit = state.unit(dial.quantity)
   live shown = state.scenario.reading(dial).map(stored => @unit.shortest(stored))
   live is_held = state.scenario.given_humidity().0 == dial
@@ -22,14 +23,14 @@ pub view DialField(dial: Dial, label: Str = "") {
 
   <label class="dial" class.held={@is_held}>
     <span>
-      if label.is_empty() { {dial.label} } else { {label} }
+      if label.is_empty() { {@name} } else { {label} }
     </span>
     <div class="input">
       <input
         type="number"
         step="any"
-        aria-label={dial.label}
-        aria-description="In {@unit.symbol}"
+        aria-label={@name}
+        aria-description={spoken_unit(@unit)}
         value={@shown}
         on.change={enter(value)}
       />
@@ -39,6 +40,11 @@ pub view DialField(dial: Dial, label: Str = "") {
       <small class="danger" role="alert">{range_of(dial, @unit)}</small>
     }
   </label>
+}
+
+fn spoken_unit(unit: Unit) -> Text? {
+  if unit.symbol.is_empty() { return none }
+  if unit.symbol.starts_with("per ") { unit.symbol } else { "In {unit.symbol}" }
 }
 
 // The ends are rounded inward, so that each is accepted just as it's written.

@@ -13,6 +13,7 @@ pub view Inputs() {
     <RoomInputs/>
     <LimitInputs/>
     <EquipmentInputs/>
+    <CostInputs/>
   </aside>
 }
 
@@ -117,5 +118,19 @@ view EquipmentInputs() {
         "Evaporator"
       </label>
     </div>
+  </section>
+}
+
+view CostInputs() {
+  <section>
+    <h2><Icon name={icons.coins}/>"Running costs"</h2>
+    <div class="pairs">
+      <DialField dial={:cool_cop}/>
+      <DialField dial={:hot_cop}/>
+    </div>
+    <DialField dial={:fan_power}/>
+    <DialField dial={:cycles}/>
+    <DialField dial={:electricity_price}/>
+    <DialField dial={:water_price}/>
   </section>
 }
