@@ -3,7 +3,7 @@ import ./air { Air }
 import ./chilling
 import ./free_cooling
 import ./mode { Mode, describes, mode_of }
-import ./obstacle { Obstacle, explains }
+import ./obstacle { Obstacle, Reason, explains }
 import ./plant { Design, Plant }
 import ./setting {
   Blend, Setting, fits_chiller, has_free_cooling, runs_chilled, runs_dry, runs_free, surplus_heat,
@@ -14,6 +14,19 @@ pub type Outcome = runs(Mode, Setting) | unreachable(Obstacle)
 // This is none for weather that's unreachable.
 pub fn Outcome.mode(self) -> Mode? {
   if self is :runs(mode, _) { mode } else { none }
+}
+
+// This is none for weather that has a mode.
+pub fn Outcome.reason(self) -> Reason? {
+  if self is :unreachable(obstacle) { obstacle.reason() } else { none }
+}
+
+// How the plant runs if its chiller is large enough. This is none if no chiller would be.
+pub fn Outcome.wanted_setting(self) -> Setting? {
+  match self {
+    :runs(_, setting) | :unreachable(:chiller_too_small(_, setting)) => setting
+    :unreachable(_) => none
+  }
 }
 
 pub fn decide(plant: Plant, outside: Air) -> Outcome {
@@ -68,7 +81,7 @@ pub fn decide(plant: Plant, outside: Air) -> Outcome {
 
   setting = chilling.find(plant, outside) else return :unreachable(obstacle.find(plant, outside))
   load = setting.chiller_load(plant.design, outside)
-  if load > plant.design.chiller_capacity { return :unreachable(:chiller_too_small(load)) }
+  if load > plant.design.chiller_capacity { return :unreachable(:chiller_too_small(load, setting)) }
 
   :runs(mode_of(setting, plant.design, outside), setting)
 }

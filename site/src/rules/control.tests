@@ -17,9 +17,10 @@ test "each kind of weather gets its mode" {
 test "a chiller that's just large enough will do, and one a kilowatt smaller won't" {
   // The 10% of outside air brings in 25.3 kJ/kg more than the supply has, and the 90% of return air
   // 12.3. That's 1.1056 times the servers' heat.
-  expect decide_for(320, 18_700, Design { chiller_capacity: 1106 }).mode() is not none
+  :runs(_, setting) =
+    decide_for(320, 18_700, Design { chiller_capacity: 1106 }) else panic("it's large enough")
   expect decide_for(320, 18_700, Design { chiller_capacity: 1105 })
-    == :unreachable(:chiller_too_small(1106))
+    == :unreachable(:chiller_too_small(1106, setting))
 }
 
 test "each obstacle is named" {

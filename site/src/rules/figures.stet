@@ -4,6 +4,7 @@ import ./operation { Operation, Treatment, operate }
 import ./plant { Design, Plant }
 import ./rounding { rounded_quotient }
 import ./setting { Blend, Setting, surplus_heat }
+import ./stage { Stage }
 import ./weather { Weather }
 
 part figures_proofs
@@ -26,14 +27,18 @@ pub data Figures {
 // This is none if the weather is unreachable.
 pub fn figures_for(operation: Operation, design: Design) -> Figures? {
   :runs(_, setting) = operation.outcome else return none
-  (outside, blend) = (operation.outside.air, setting.blend)
+  figures_at(setting, operation.outside, design)
+}
+
+pub fn figures_at(setting: Setting, intake: Stage, design: Design) -> Figures {
+  (outside, blend) = (intake.air, setting.blend)
   wetting = setting.wetting(outside)
   Figures {
     outside_share: rounded_quotient(1000 * blend.outside, blend.total()),
     airflow: mass_flow(design) * setting.supply.volume(design.pressure),
     evaporated: liters_an_hour(max(0, wetting), setting, design),
     condensed: liters_an_hour(max(0, -wetting), setting, design),
-    fog: liters_an_hour(blend.outside * operation.outside.condensed(), setting, design),
+    fog: liters_an_hour(blend.outside * intake.condensed(), setting, design),
     chiller_load: setting.chiller_load(design, outside),
     chiller_watts: setting.chiller_watts(design, outside),
   }

@@ -9,13 +9,33 @@ import ./setting {
 
 part obstacle_proofs
 
+// `setting` is how the plant would run if its chiller were large enough.
 pub type Obstacle =
   | limits_conflict
   | too_cold
   | too_dry
   | too_humid
   | coil_too_warm
-  | chiller_too_small(kilowatts_needed: Int)
+  | chiller_too_small(kilowatts_needed: Int, setting: Setting)
+
+// An obstacle without its details, for counting.
+pub table Reason | label: Str {
+  chiller_too_small | "Chiller too small"
+  coil_too_warm | "Coil too warm"
+  too_cold | "Too cold"
+  too_dry | "Too dry"
+  too_humid | "Too humid"
+  limits_conflict | "Limits conflict"
+}
+
+pub table Obstacle.reason(self) -> Reason {
+  :chiller_too_small(_, _) => :chiller_too_small
+  :coil_too_warm => :coil_too_warm
+  :too_cold => :too_cold
+  :too_dry => :too_dry
+  :too_humid => :too_humid
+  :limits_conflict => :limits_conflict
+}
 
 // Says why no chiller, however large, could meet the limits.
 pub fn find(plant: Plant, outside: Air) -> Obstacle {
@@ -76,7 +96,8 @@ pub spec fn explains(obstacle: Obstacle, design: Design, outside: Air) -> Bool {
     :too_dry => allows_some_air(design) and is_too_dry(design, outside)
     :too_humid => is_too_humid(design, outside)
     :coil_too_warm => allows_some_air(design) and is_coil_too_warm(design, outside)
-    :chiller_too_small(needed) => is_least_load(needed, design, outside)
+    :chiller_too_small(needed, setting) =>
+      is_least_load(needed, design, outside) and takes_at_most(needed, design, outside, setting)
   }
 }
 

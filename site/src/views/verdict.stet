@@ -77,7 +77,7 @@ fn explain_obstacle(obstacle: Obstacle) -> Text {
     :too_dry => "The air is too dry for the limits, and the evaporator is off."
     :too_humid => "The coil can't dry this much humid air."
     :coil_too_warm => "The coil isn't cold enough to bring the air within the limits."
-    :chiller_too_small(needed) => {
+    :chiller_too_small(needed, _) => {
       power = state.unit(:power)
       "This takes {power.reading(needed)} of chilling, and the chiller's capacity is {power.reading(state.design.chiller_capacity)}."
     }

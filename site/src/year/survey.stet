@@ -1,13 +1,17 @@
 // Runs the plant through a year of weather, and adds up the results.
-import ../rules/figures { figures_for }
+import ../rules/figures { figures_at, figures_for }
 import ../rules/mode { Mode }
-import ../rules/operation { operate }
-import ../rules/plant { Plant }
-import ../rules/weather { Weather }
+import ../rules/obstacle { Reason }
+import ../rules/operation { Operation, operate }
+import ../rules/plant { Design, Plant }
+import ../rules/weather { OutdoorTemperature, Weather }
 
-// Water is in liters, and chilling in watt-hours. An unreachable hour has no mode, and counts
-// as using none of either.
-pub data HourResult { mode: Mode?, water: F64, chilling: Int }
+// Water is in liters, and chilling in watt-hours. An unreachable hour has a reason and no mode, and
+// counts as using none of either. It has a demand only if a larger chiller is all that it takes.
+pub data HourResult { mode: Mode?, water: F64, chilling: Int, reason: Reason?, demand: Demand? }
+
+// What an hour asks of a plant whose chiller is large enough. Airflow is in cubic meters a second.
+pub data Demand { outdoors: OutdoorTemperature, water: F64, chilling: Int, airflow: F64 }
 
 // `peak` is the most chilling in any one hour.
 pub data Tally { hours: Int, water: F64, chilling: Int, peak: Int }
@@ -20,6 +24,7 @@ pub fn survey(plant: Plant, hours: [Weather]) -> List<HourResult> {
 
   // Each hour uses what the page would show for its weather.
   claim every at in 0..hours.size { uses_figures(result[at], plant, hours[at]) }
+  claim every at in 0..hours.size { has_demand(result[at], plant, hours[at]) }
 
   hours.map(weather => run_hour(plant, weather))
 }
@@ -32,15 +37,47 @@ spec fn uses_figures(hour: HourResult, plant: Plant, weather: Weather) -> Bool {
   }
 }
 
+// The hour has the reason that the page gives for its weather, and a demand unless that's some
+// reason other than the chiller's size. Where the page shows figures, the demand is those.
+spec fn has_demand(hour: HourResult, plant: Plant, weather: Weather) -> Bool {
+  operation = operate(plant, weather)
+  hour.reason == operation.outcome.reason()
+    and (hour.demand is not none) == (hour.reason is none | some(:chiller_too_small))
+    and if figures_for(operation, plant.design) is some(figures) {
+      hour.demand is some(demand)
+        and demand.outdoors == weather.temperature
+        and identical(demand.water, figures.evaporated)
+        and demand.chilling == figures.chiller_watts
+        and identical(demand.airflow, figures.airflow)
+    } else {
+      true
+    }
+}
+
 fn run_hour(plant: Plant, weather: Weather) -> HourResult {
   claim uses_figures(result, plant, weather)
+  claim has_demand(result, plant, weather)
 
   operation = operate(plant, weather)
-  figures = figures_for(operation, plant.design)
+  mode = operation.outcome.mode()
+  demand = demand_of(operation, weather, plant.design)
+  met: Demand? = if mode is none { none } else { demand }
   HourResult {
-    mode: operation.outcome.mode(),
-    water: figures?.evaporated else 0.0,
-    chilling: figures?.chiller_watts else 0,
+    mode,
+    water: met?.water else 0.0,
+    chilling: met?.chilling else 0,
+    reason: operation.outcome.reason(),
+    demand,
+  }
+}
+
+fn demand_of(operation: Operation, weather: Weather, design: Design) -> Demand? {
+  figures = figures_at(try operation.outcome.wanted_setting(), operation.outside, design)
+  Demand {
+    outdoors: weather.temperature,
+    water: figures.evaporated,
+    chilling: figures.chiller_watts,
+    airflow: figures.airflow,
   }
 }
 

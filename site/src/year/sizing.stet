@@ -1,0 +1,18 @@
+// What size of chiller a year needs, and why its other hours are unreachable.
+import ../rules/obstacle { Reason }
+import ./survey { HourResult }
+
+// In whole kilowatts. It may be more than can be entered.
+pub fn chiller_needed(results: [HourResult]) -> Int {
+  claim result >= 0
+  claim every hour in results { (hour.demand?.chilling else 0) <= 1000 * result }
+  claim result == 0 or any hour in results { (hour.demand?.chilling else 0) > 1000 * (result - 1) }
+
+  var peak = 0
+  for hour in results { peak = max(peak, hour.demand?.chilling else 0) }
+  peak.ceil_div(1000)
+}
+
+pub fn hours_lost_to(reason: Reason, results: [HourResult]) -> Int {
+  results.count(hour => hour.reason == reason)
+}
