@@ -33,6 +33,7 @@ main {
     "inputs verdict verdict"
     "inputs chart handler"
     "inputs year year"
+    "inputs bill bill"
     "inputs stages stages"
     "inputs assumptions assumptions";
   gap: 12px 24px;
@@ -44,13 +45,14 @@ main {
 .chart { grid-area: chart; }
 .air-handler { grid-area: handler; }
 .year { grid-area: year; }
+.bill { grid-area: bill; }
 .stages { grid-area: stages; }
 .assumptions { grid-area: assumptions; }
 
-.year, .stages, .assumptions { display: grid; grid-template-columns: minmax(0, 1fr); gap: 10px; }
-.stages, .assumptions { margin-top: 20px; }
+.year, .bill, .stages, .assumptions { display: grid; grid-template-columns: minmax(0, 1fr); gap: 10px; }
+.bill, .stages, .assumptions { margin-top: 20px; }
 .year { padding-top: 16px; border-top: 1px solid var(--border); }
-:is(.year, .stages, .assumptions) h2 { margin: 0; font-size: 1.125rem; }
+:is(.year, .bill, .stages, .assumptions) h2 { margin: 0; font-size: 1.125rem; }
 
 /* The inputs stay in reach while the answers scroll. */
 @media (width >= 1200px) {
@@ -65,6 +67,7 @@ main {
       "chart handler"
       "inputs inputs"
       "year year"
+      "bill bill"
       "stages stages"
       "assumptions assumptions";
     row-gap: 20px;
@@ -80,6 +83,6 @@ main {
 
   main {
     grid-template-columns: minmax(0, 1fr);
-    grid-template-areas: "verdict" "chart" "inputs" "handler" "year" "stages" "assumptions";
+    grid-template-areas: "verdict" "chart" "inputs" "handler" "year" "bill" "stages" "assumptions";
   }
 }

@@ -7,6 +7,7 @@ import ./rules/units { System }
 import ./state
 import ./views/air_handler { AirHandler }
 import ./views/assumptions { Assumptions }
+import ./views/bill_panel { BillPanel }
 import ./views/chart { Chart }
 import ./views/inputs { Inputs }
 import ./views/stage_table { StageTable }
@@ -22,6 +23,7 @@ view Page() {
       <AirHandler/>
       <Inputs/>
       <YearPanel/>
+      <BillPanel/>
       <StageTable/>
       <Assumptions/>
     </main>

@@ -41,3 +41,16 @@ pub fn epw_file(readings: fn(Int) -> Text) -> Text {
 
   text
 }
+
+pub fn open_file(tab: BrowserTab, name: Str, text: Str) {
+  tab.add_file(name, "text/plain", text.bytes)
+  tab.type(css(".year input[type=file]"), name)
+}
+
+pub fn sizing(tab: BrowserTab) -> List<Text> {
+  rows(tab.texts(css(".sizing tbody :is(td, th)")), tab.count(css(".sizing thead th")))
+}
+
+fn rows(cells: [Text], columns: Int) -> List<Text> {
+  cells.chunks(columns).map(row => row.join(" | "))
+}

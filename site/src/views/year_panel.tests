@@ -1,5 +1,5 @@
 import test_tabs { BrowserTab, css, open_tab, role }
-import ../helpers { enter, epw_file, verdict }
+import ../helpers { enter, epw_file, open_file, verdict }
 import ../rules/air { saturation, sea_level }
 import ../year/climates { Climate }
 
@@ -60,11 +60,6 @@ test "the arrow keys go round the year" {
   tab.focus(css(".calendar svg"))
   for key in ["right", "left", "down"] { tab.press(key) }
   expect tab.has_text(css(".picked-hour"), "31 December, 01:00")
-}
-
-fn open_file(tab: BrowserTab, name: Str, text: Str) {
-  tab.add_file(name, "text/plain", text.bytes)
-  tab.type(css(".year input[type=file]"), name)
 }
 
 // Each day has 12 hours of mixing, 6 of evaporation, 4 of evaporation and chilling, and 2 that are
