@@ -47,6 +47,17 @@ pub fn open_file(tab: BrowserTab, name: Str, text: Str) {
   tab.type(css(".year input[type=file]"), name)
 }
 
+pub fn charges(tab: BrowserTab) -> List<Text> {
+  rows(tab.texts(css(".charges tbody :is(td, th)")), tab.count(css(".charges thead th")))
+}
+
+pub fn total_cost(tab: BrowserTab) -> Text { charges(tab)[3] }
+
+pub fn savings(tab: BrowserTab) -> List<Text> { tab.texts(css(".savings p")) }
+
+// The first sentence of the note under the bill.
+pub fn priced_hours(tab: BrowserTab) -> Text { tab.texts(css(".priced"))[0].cut('.').0 }
+
 pub fn sizing(tab: BrowserTab) -> List<Text> {
   rows(tab.texts(css(".sizing tbody :is(td, th)")), tab.count(css(".sizing thead th")))
 }

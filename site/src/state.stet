@@ -11,8 +11,10 @@ import ./rules/weather { Weather }
 pub var scenario = Scenario {}
 pub var system = System.metric
 
-// This stands between the scenario and the plant, so that a change of weather doesn't rebuild it.
+// These stand between the scenario and the year, so that a change of weather doesn't run it again.
 pub live design = @scenario.design
+pub live efficiency = @scenario.efficiency
+pub live prices = @scenario.prices
 pub live plant = Plant(@design)
 pub live operation = operate(@plant, @scenario.weather)
 pub live figures = figures_for(@operation, @design)

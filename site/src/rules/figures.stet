@@ -22,6 +22,8 @@ pub data Figures {
   chiller_load: Int,
   // The same load, finely enough to add up or to divide, however small the room is.
   chiller_watts: Int,
+  // And in kilowatts again, with no rounding for a high price to magnify.
+  exact_load: F64,
 }
 
 // This is none if the weather is unreachable.
@@ -41,6 +43,8 @@ pub fn figures_at(setting: Setting, intake: Stage, design: Design) -> Figures {
     fog: liters_an_hour(blend.outside * intake.condensed(), setting, design),
     chiller_load: setting.chiller_load(design, outside),
     chiller_watts: setting.chiller_watts(design, outside),
+    exact_load: F64(design.heat * setting.chilling(design, outside))
+      / F64(blend.total() * design.heat_gain()),
   }
 }
 

@@ -5,12 +5,12 @@ import ./survey { HourResult }
 // In whole kilowatts. It may be more than can be entered.
 pub fn chiller_needed(results: [HourResult]) -> Int {
   claim result >= 0
-  claim every hour in results { (hour.demand?.chilling else 0) <= 1000 * result }
-  claim result == 0 or any hour in results { (hour.demand?.chilling else 0) > 1000 * (result - 1) }
+  claim every hour in results { hour.least_capacity <= result }
+  claim result == 0 or any hour in results { hour.least_capacity == result }
 
-  var peak = 0
-  for hour in results { peak = max(peak, hour.demand?.chilling else 0) }
-  peak.ceil_div(1000)
+  var needed = 0
+  for hour in results { needed = max(needed, hour.least_capacity) }
+  needed
 }
 
 pub fn hours_lost_to(reason: Reason, results: [HourResult]) -> Int {

@@ -1,17 +1,25 @@
 // Runs the plant through a year of weather, and adds up the results.
-import ../rules/figures { figures_at, figures_for }
+import ../rules/figures { Figures, figures_at, figures_for }
 import ../rules/mode { Mode }
 import ../rules/obstacle { Reason }
 import ../rules/operation { Operation, operate }
-import ../rules/plant { Design, Plant }
+import ../rules/plant { Plant }
 import ../rules/weather { OutdoorTemperature, Weather }
 
 // Water is in liters, and chilling in watt-hours. An unreachable hour has a reason and no mode, and
-// counts as using none of either. It has a demand only if a larger chiller is all that it takes.
-pub data HourResult { mode: Mode?, water: F64, chilling: Int, reason: Reason?, demand: Demand? }
+// counts as using none of either.
+pub data HourResult {
+  mode: Mode?,
+  water: F64,
+  chilling: Int,
+  reason: Reason?,
+  // These two are for a chiller that's large enough. If none would be, they're none and 0.
+  demand: Demand?,
+  least_capacity: Int,
+}
 
-// What an hour asks of a plant whose chiller is large enough. Airflow is in cubic meters a second.
-pub data Demand { outdoors: OutdoorTemperature, water: F64, chilling: Int, airflow: F64 }
+// What an hour's bill follows from, in liters, kilowatts and cubic meters a second.
+pub data Demand { outdoors: OutdoorTemperature, water: F64, load: F64, airflow: F64 }
 
 // `peak` is the most chilling in any one hour.
 pub data Tally { hours: Int, water: F64, chilling: Int, peak: Int }
@@ -47,7 +55,7 @@ spec fn has_demand(hour: HourResult, plant: Plant, weather: Weather) -> Bool {
       hour.demand is some(demand)
         and demand.outdoors == weather.temperature
         and identical(demand.water, figures.evaporated)
-        and demand.chilling == figures.chiller_watts
+        and identical(demand.load, figures.exact_load)
         and identical(demand.airflow, figures.airflow)
     } else {
       true
@@ -58,25 +66,24 @@ fn run_hour(plant: Plant, weather: Weather) -> HourResult {
   claim uses_figures(result, plant, weather)
   claim has_demand(result, plant, weather)
 
-  operation = operate(plant, weather)
-  mode = operation.outcome.mode()
-  demand = demand_of(operation, weather, plant.design)
-  met: Demand? = if mode is none { none } else { demand }
+  Operation { outside, outcome, .. } = operate(plant, weather)
+  wanted = outcome.wanted_setting().map(setting => figures_at(setting, outside, plant.design))
+  met: Figures? = if outcome is :runs(_, _) { wanted } else { none }
   HourResult {
-    mode,
-    water: met?.water else 0.0,
-    chilling: met?.chilling else 0,
-    reason: operation.outcome.reason(),
-    demand,
+    mode: outcome.mode(),
+    water: met?.evaporated else 0.0,
+    chilling: met?.chiller_watts else 0,
+    reason: outcome.reason(),
+    demand: wanted.map(figures => demand_of(figures, weather)),
+    least_capacity: wanted?.chiller_load else 0,
   }
 }
 
-fn demand_of(operation: Operation, weather: Weather, design: Design) -> Demand? {
-  figures = figures_at(try operation.outcome.wanted_setting(), operation.outside, design)
+fn demand_of(figures: Figures, weather: Weather) -> Demand {
   Demand {
     outdoors: weather.temperature,
     water: figures.evaporated,
-    chilling: figures.chiller_watts,
+    load: figures.exact_load,
     airflow: figures.airflow,
   }
 }

@@ -1,6 +1,7 @@
 // The year of weather that's chosen, and how the plant does in it.
 import widgets/toasts
 import ../state
+import ./bill { Run, bill_for }
 import ./calendar { Hour }
 import ./climates { Climate }
 import ./epw { Site, read_site }
@@ -19,6 +20,9 @@ var last_picked: Hour? = none
 
 pub live hours = @climate?.hours() else (@site?.hours else panic("there's a climate or a site"))
 pub live results = survey(state.plant, @hours)
+
+live run = Run { demands: @results.map(hour => hour.demand), efficiency: state.efficiency }
+pub live bill = bill_for(@run, state.design.heat, state.prices)
 
 // An hour stays picked only for as long as its weather is the one that's shown.
 pub live picked: Hour? = if @last_picked is some(hour) and @hours[hour] == state.scenario.weather {

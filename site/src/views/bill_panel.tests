@@ -1,0 +1,81 @@
+import test_tabs { css, open_tab }
+import ../helpers { charges, enter, epw_file, open_file, priced_hours, savings, sizing, total_cost }
+
+with test_tabs
+
+test "the usual year is priced against chillers alone, at the same cost in either system" {
+  tab = open_tab("/")
+  expect tab.texts(css(".charges thead th"))[1..] == ["This design", "Chillers alone"]
+  expect charges(tab) == [
+    "Chiller electricity | 138 MWh | 1,660 MWh",
+    "Fan electricity | 608 MWh | 608 MWh",
+    "Water bought | 1,183 m³ | 0 m³",
+    "Total cost | 91,843 | 272,160",
+  ]
+  expect priced_hours(tab) == "All 8,760 hours are priced"
+  expect savings(tab) == ["Against chillers alone, this design saves 180,317, or 66.3%."]
+  expect tab.texts(css(".totals dd"))[6] == "887 m³"
+  tab.click("°F")
+  expect charges(tab)[2..]
+    == ["Water bought | 312,567 gal | 0 gal", "Total cost | 91,843 | 272,160"]
+}
+
+test "an hour that's too much for the chiller is priced as if it were large enough" {
+  tab = open_tab("/")
+  enter(tab, "Server heat", "100000")
+  before = charges(tab)
+  expect priced_hours(tab) == "All 8,760 hours are priced"
+  expect total_cost(tab).starts_with("Total cost | 9,184,328 |")
+  tab.click("Set the capacity to 110,818 kW")
+  expect charges(tab) == before
+}
+
+test "in the tropics the design costs more than chillers alone, whatever its capacity" {
+  tab = open_tab("/")
+  tab.type("Climate", "Humid tropics (made up)")
+  before = charges(tab)
+  expect total_cost(tab) == "Total cost | 361,417 | 344,927"
+  expect savings(tab) == ["Against chillers alone, this design costs 16,490 more, or 4.8%."]
+  expect sizing(tab)[0] == "Chiller needed | 1,168 kW"
+  enter(tab, "Chiller capacity", "1100")
+  expect sizing(tab)[..2] == ["Chiller needed | 1,168 kW", "Unreachable hours | 882"]
+  expect charges(tab) == before
+}
+
+test "a year of one weather matches a sum by hand" {
+  tab = open_tab("/")
+  enter(tab, "Fan power", "0")
+  open_file(tab, "mild.epw", epw_file(_ => "22.5,10.0,45,101325"))
+  expect charges(tab)[0] == "Chiller electricity | 0 MWh | 1,947 MWh"
+  expect total_cost(tab) == "Total cost | 0 | 233,600"
+  expect sizing(tab)[0] == "Chiller needed | 0 kW"
+  open_file(tab, "cold.epw", epw_file(_ => "5.0,0.0,70,101325"))
+  expect charges(tab)[0].ends_with("| 1,460 MWh")
+  open_file(tab, "hot.epw", epw_file(_ => "40.0,10.0,17,101325"))
+  expect charges(tab)[0].ends_with("| 2,920 MWh")
+}
+
+test "a small room's load isn't rounded before it's priced" {
+  // Evaporation leaves 2,313 of each 4,920 parts of the heat to a chiller whose COP is 3.
+  tab = open_tab("/?inputs=heat.1~fan_power.0~electricity_price.1000000~water_price.0")
+  open_file(tab, "hot.epw", epw_file(_ => "40.0,10.0,17,101325"))
+  expect total_cost(tab) == "Total cost | 1,372,756 | 2,920,000"
+}
+
+test "there's no percentage of a cost that's zero" {
+  tab = open_tab("/")
+  enter(tab, "Electricity price", "0")
+  expect savings(tab) == ["Against chillers alone, this design costs 2,366 more."]
+  enter(tab, "Water price", "0")
+  expect savings(tab) == ["Against chillers alone, this design saves 0."]
+}
+
+test "with no hour to price, the bill has dashes and no saving" {
+  tab = open_tab("/")
+  enter(tab, "Highest humidity", "5")
+  expect priced_hours(tab) == "None of the 8,760 hours is priced"
+  expect charges(tab).map(row => row.ends_with(" | – | –")) == [true; 4]
+  expect savings(tab).is_empty()
+}
+
+expect saving(99_990.0, 100_000.0) == "saves 10, or <0.1%"

@@ -1,0 +1,37 @@
+// What a year costs to run, for a design and for what it's compared with.
+import ../rules/plant { ServerHeat }
+import ../rules/running_cost { Efficiency, Prices }
+import ./survey { Demand }
+
+// All that the bill knows of a design, which leaves out its chiller's capacity. An hour that can't
+// be priced has no demand.
+pub data Run { demands: List<Demand?>, efficiency: Efficiency }
+
+// One column of the bill. Electricity is in kilowatt-hours, and water in liters.
+pub data Charge { chiller: F64, fans: F64, water: F64, cost: F64 }
+
+// `alone` is for chillers alone.
+pub data Bill { hours: Int, current: Charge, alone: Charge }
+
+// This is none if no hour can be priced.
+pub fn bill_for(current: Run, heat: ServerHeat, prices: Prices) -> Bill? {
+  priced = current.demands.filter_map(demand => demand)
+  if priced.is_empty() { return none }
+  Bill {
+    hours: priced.size,
+    current: charge_for(priced, current.efficiency, prices),
+    alone: charge_for(priced.map(demand => sealed(demand, heat)), current.efficiency, prices),
+  }
+}
+
+// The same hour in a sealed room, whose chiller takes all the servers' heat.
+fn sealed(demand: Demand, heat: ServerHeat) -> Demand {
+  Demand { ..demand, load: F64(heat), water: 0.0 }
+}
+
+fn charge_for(hours: [Demand], efficiency: Efficiency, prices: Prices) -> Charge {
+  chiller = hours.sum(hour => efficiency.chiller_draw(hour.load, hour.outdoors))
+  fans = hours.sum(hour => efficiency.fan_draw(hour.airflow))
+  water = hours.sum(hour => efficiency.water_bought(hour.water))
+  Charge { chiller, fans, water, cost: prices.cost(chiller + fans, water) }
+}
