@@ -11,17 +11,31 @@ pub data Run { demands: List<Demand?>, efficiency: Efficiency }
 pub data Charge { chiller: F64, fans: F64, water: F64, cost: F64 }
 
 // `alone` is for chillers alone.
-pub data Bill { hours: Int, current: Charge, alone: Charge }
+pub data Bill { hours: Int, current: Charge, alone: Charge, kept: Charge? }
 
 // This is none if no hour can be priced.
-pub fn bill_for(current: Run, heat: ServerHeat, prices: Prices) -> Bill? {
-  priced = current.demands.filter_map(demand => demand)
+pub fn bill_for(current: Run, kept: Run?, heat: ServerHeat, prices: Prices) -> Bill? {
+  // Every column is made from this one list, so they can't be for different hours.
+  priced = pair_up(current.demands, kept?.demands else current.demands)
   if priced.is_empty() { return none }
   Bill {
     hours: priced.size,
-    current: charge_for(priced, current.efficiency, prices),
-    alone: charge_for(priced.map(demand => sealed(demand, heat)), current.efficiency, prices),
+    current: charge_for(priced.map(hour => hour.0), current.efficiency, prices),
+    alone: charge_for(priced.map(hour => sealed(hour.0, heat)), current.efficiency, prices),
+    kept: kept.map(run => charge_for(priced.map(hour => hour.1), run.efficiency, prices)),
   }
+}
+
+// The hours that both designs can price.
+fn pair_up(first: [Demand?], second: [Demand?]) -> List<(Demand, Demand)> {
+  require first.size == second.size
+
+  var pairs = List<(Demand, Demand)>()
+  for at in 0..first.size {
+    if (first[at], second[at]) is (some(one), some(other)) { pairs.push((one, other)) }
+  }
+
+  pairs
 }
 
 // The same hour in a sealed room, whose chiller takes all the servers' heat.

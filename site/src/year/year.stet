@@ -22,7 +22,7 @@ pub live hours = @climate?.hours() else (@site?.hours else panic("there's a clim
 pub live results = survey(state.plant, @hours)
 
 live run = Run { demands: @results.map(hour => hour.demand), efficiency: state.efficiency }
-pub live bill = bill_for(@run, state.design.heat, state.prices)
+pub live bill = bill_for(@run, none, state.design.heat, state.prices)
 
 // An hour stays picked only for as long as its weather is the one that's shown.
 pub live picked: Hour? = if @last_picked is some(hour) and @hours[hour] == state.scenario.weather {
