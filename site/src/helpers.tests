@@ -62,6 +62,10 @@ pub fn sizing(tab: BrowserTab) -> List<Text> {
   rows(tab.texts(css(".sizing tbody :is(td, th)")), tab.count(css(".sizing thead th")))
 }
 
+pub fn differences(tab: BrowserTab) -> List<Text> {
+  rows(tab.texts(css(".differences tbody :is(td, th)")), 3)
+}
+
 fn rows(cells: [Text], columns: Int) -> List<Text> {
   cells.chunks(columns).map(row => row.join(" | "))
 }

@@ -1,6 +1,7 @@
 // What has been entered, and what follows from it.
 import ./rules/air { Air }
 import ./rules/figures { figures_for }
+import ./rules/kept { Kept, swap }
 import ./rules/limits { Limits }
 import ./rules/operation { operate }
 import ./rules/plant { Plant }
@@ -9,6 +10,7 @@ import ./rules/units { Quantity, System, Unit }
 import ./rules/weather { Weather }
 
 pub var scenario = Scenario {}
+pub var kept: Kept? = none
 pub var system = System.metric
 
 // These stand between the scenario and the year, so that a change of weather doesn't run it again.
@@ -19,11 +21,22 @@ pub live plant = Plant(@design)
 pub live operation = operate(@plant, @scenario.weather)
 pub live figures = figures_for(@operation, @design)
 
+// The kept design shares the current weather, pressure and prices.
+pub live kept_scenario = @kept?.put_in(@scenario)
+pub live kept_design = @kept_scenario?.design
+pub live kept_efficiency = @kept_scenario?.efficiency
+
 pub fn unit(quantity: Quantity) -> Unit { quantity.unit(@system) }
 
 pub fn set_system(system: System) { @system = system }
 
 pub fn set_scenario(scenario: Scenario) { @scenario = scenario }
+
+pub fn set_kept(kept: Kept?) { @kept = kept }
+
+pub fn swap_designs() {
+  if edit @kept is some(other) { swap(edit @scenario, edit other) }
+}
 
 // Returns false if the value is out of the dial's range.
 pub fn turn(dial: Dial, value: Int) -> Bool { @scenario.turn(dial, value) }

@@ -4,14 +4,21 @@ import ../state
 import ../year/bill { Charge }
 import ../year/year
 import ./comparison { Comparison, Line }
+import ./kept_design { Differences, KeepButtons }
 import ./sizing { SizingTable }
 
 pub view BillPanel() {
   <section class="bill">
-    <h2>"The year's bill"</h2>
+    <header class="row">
+      <h2>"The year's bill"</h2>
+      <KeepButtons/>
+    </header>
     <Savings/>
-    <Charges/>
-    <SizingTable/>
+    <div class="tables">
+      <Charges/>
+      <SizingTable/>
+      <Differences/>
+    </div>
   </section>
 }
 
@@ -20,6 +27,9 @@ view Savings() {
 
   <div class="savings">
     <Saving cost={bill.current.cost} other_cost={bill.alone.cost} other="chillers alone"/>
+    if bill.kept is some(kept) {
+      <Saving cost={bill.current.cost} other_cost={kept.cost} other="the kept one"/>
+    }
   </div>
 }
 
@@ -40,15 +50,18 @@ fn saving(cost: F64, other_cost: F64) -> Text {
   }
 }
 
+const headings: List<Text> = ["This design", "Chillers alone", "Kept design"]
+
 view Charges() {
-  live charges: List<Charge?> = [year.bill?.current, year.bill?.alone]
+  live columns = if state.kept is none { 2 } else { 3 }
+  live charges: List<Charge?> = [year.bill?.current, year.bill?.alone, year.bill?.kept]
 
   <div class="charges">
     <Comparison
       label="The year's bill"
       corner="Priced hours"
-      headings={["This design", "Chillers alone"]}
-      lines={lines_for(@charges)}
+      headings={headings[..@columns]}
+      lines={lines_for(@charges[..@columns])}
     />
     <small class="muted priced">{note_on_hours(year.bill?.hours else 0, year.results.size)}</small>
   </div>
@@ -74,5 +87,7 @@ fn note_on_hours(priced: Int, all: Int) -> Text {
   if priced == all { return "All {all.with_commas()} hours are priced." }
   count = if priced == 0 { "None" } else { priced.with_commas() }
   verb = if priced <= 1 { "is" } else { "are" }
-  "{count} of the {all.with_commas()} hours {verb} priced. An hour that no chiller could reach is left out of every column."
+  whose = if state.kept is none { "" } else { " for either design" }
+  "{count} of the {all.with_commas()} hours {verb} priced. "
+    + "An hour that's unreachable{whose}, even with a larger chiller, is left out of every column."
 }

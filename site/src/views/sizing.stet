@@ -19,13 +19,14 @@ fn sizing_of(results: [HourResult]) -> Sizing {
 
 pub view SizingTable() {
   live current = sizing_of(year.results)
+  live kept = year.kept_results.map(results => sizing_of(results))
 
   <div class="sizing">
     <Comparison
       label="The chiller needed, and the unreachable hours"
       corner="Whole year"
-      headings={["This design"]}
-      lines={lines_for([@current])}
+      headings={if @kept is none { ["This design"] } else { ["This design", "Kept design"] }}
+      lines={if @kept is some(kept) { lines_for([@current, kept]) } else { lines_for([@current]) }}
     />
     <CapacityButton needed={@current.needed}/>
   </div>

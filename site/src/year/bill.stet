@@ -1,11 +1,15 @@
 // What a year costs to run, for a design and for what it's compared with.
 import ../rules/plant { ServerHeat }
 import ../rules/running_cost { Efficiency, Prices }
-import ./survey { Demand }
+import ./survey { Demand, HourResult }
 
 // All that the bill knows of a design, which leaves out its chiller's capacity. An hour that can't
 // be priced has no demand.
 pub data Run { demands: List<Demand?>, efficiency: Efficiency }
+
+pub fn run_of(results: [HourResult], efficiency: Efficiency) -> Run {
+  Run { demands: results.map(hour => hour.demand), efficiency }
+}
 
 // One column of the bill. Electricity is in kilowatt-hours, and water in liters.
 pub data Charge { chiller: F64, fans: F64, water: F64, cost: F64 }

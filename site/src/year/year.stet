@@ -1,7 +1,8 @@
 // The year of weather that's chosen, and how the plant does in it.
 import widgets/toasts
+import ../rules/plant { Plant }
 import ../state
-import ./bill { Run, bill_for }
+import ./bill { Run, bill_for, run_of }
 import ./calendar { Hour }
 import ./climates { Climate }
 import ./epw { Site, read_site }
@@ -20,9 +21,16 @@ var last_picked: Hour? = none
 
 pub live hours = @climate?.hours() else (@site?.hours else panic("there's a climate or a site"))
 pub live results = survey(state.plant, @hours)
+pub live kept_results = state.kept_design.map(design => survey(Plant(design), @hours))
 
-live run = Run { demands: @results.map(hour => hour.demand), efficiency: state.efficiency }
-pub live bill = bill_for(@run, none, state.design.heat, state.prices)
+live run = run_of(@results, state.efficiency)
+live kept_run: Run? = if @kept_results is some(hours) and state.kept_efficiency is some(efficiency) {
+  run_of(hours, efficiency)
+} else {
+  none
+}
+
+pub live bill = bill_for(@run, @kept_run, state.design.heat, state.prices)
 
 // An hour stays picked only for as long as its weather is the one that's shown.
 pub live picked: Hour? = if @last_picked is some(hour) and @hours[hour] == state.scenario.weather {
