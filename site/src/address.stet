@@ -10,13 +10,14 @@ import ./year/year
 
 // A site's file is too large for an address, so a link that's made with one has the first climate.
 live climate = year.climate else Climate.four_seasons
-live inputs = link.write(state.scenario)
+live inputs = link.write(state.scenario, kept: state.kept)
 
 task read_address {
   state.set_system(System.from_name(router.query("units") else "") else :metric)
   year.choose_climate(Climate.from_name(router.query("climate") else "") else :four_seasons)
   if link.read(router.query("inputs") else "") is some(opened) {
     state.set_scenario(opened.scenario)
+    state.set_kept(opened.kept)
     if opened.is_humidity_widened {
       warn("That link's range of humidity was too narrow, so it's been widened to one point.")
     }

@@ -1,5 +1,8 @@
 import test_tabs { css, open_tab, wait }
-import ./helpers { enter, figures, humidity_limits, set_weather, supply_temperature, verdict }
+import ./helpers {
+  charges, differences, enter, figures, humidity_limits, savings, set_weather, sizing,
+  supply_temperature, verdict,
+}
 
 with test_tabs
 
@@ -24,6 +27,29 @@ test "a link that's copied straight after a change has that change" {
   expect tab.is_visible("The link is copied.")
   (_, query) = "{tab.copied() else ""}".cut('?')
   expect open_tab("/?{query else ""}", browser: "other").value("Server heat") == "2500"
+}
+
+test "a link opens with the kept design and all of the comparison" {
+  tab = open_tab("/")
+  tab.click("Keep this design")
+  tab.type("Guideline", "ASHRAE allowable, class A1")
+  tab.click("Copy link")
+  (_, query) = "{tab.copied() else ""}".cut('?')
+  other = open_tab("/?{query else ""}", browser: "other")
+  expect differences(other).size == 6 and differences(other) == differences(tab)
+  expect (charges(other), savings(other), sizing(other))
+    == (charges(tab), savings(tab), sizing(tab))
+}
+
+test "an older link has nothing kept, and a reload follows Keep and Forget" {
+  tab = open_tab("/?units=metric&climate=four_seasons&inputs=heat.2000")
+  expect not tab.is_visible("Swap")
+  for (button, is_kept) in [("Keep this design", true), ("Forget", false)] {
+    tab.click(button)
+    wait(1s)
+    tab.reload()
+    expect tab.is_visible("Swap") == is_kept
+  }
 }
 
 test "writing the address doesn't disturb a field that's half typed" {

@@ -11,6 +11,20 @@ test "whatever the dials are turned to reads back" (
   expect read(write(scenario)) == Opened { scenario }
 }
 
+test "so does any kept design, beside any other" (scenario: Scenario, other: Scenario?) {
+  // Generated weather may be wetter than a dial takes, and the test above covers the weather.
+  current = Scenario { ..scenario, weather: Scenario {}.weather }
+  kept = other.map(it => Kept(it))
+  expect read(write(current, kept: kept)) == Opened { scenario: current, kept }
+}
+
+test "a kept design is written even if it's the usual one" {
+  var scenario = Scenario {}
+  expect write(scenario, kept: Kept(scenario)) == "kept"
+  expect scenario.turn(:cycles, 25) and scenario.turn(:pressure, 90_000)
+  expect write(scenario, kept: Kept(scenario)) == "pressure.90000~cycles.25~kept~cycles.25"
+}
+
 test "only what has changed is written" {
   var scenario = Scenario {}
   expect write(scenario) == ""
@@ -19,7 +33,7 @@ test "only what has changed is written" {
 }
 
 fn humidities_in(text: Str) -> (Int, Int, Bool) {
-  Opened { scenario, is_humidity_widened } = read(text) else panic("it opens")
+  Opened { scenario, kept: _, is_humidity_widened } = read(text) else panic("it opens")
   limits = scenario.design.limits
   (limits.lowest_humidity, limits.highest_humidity, is_humidity_widened)
 }
@@ -59,3 +73,8 @@ test "any two limits on humidity open, and are changed only if they're under a p
 
 expect read("{each("lowest", "highest")}_humidity.{each(-1, 951)}") is none
 expect read(each("heat", "heat.", "heat.0", "heat.5~color.3", "rise.1e3")) is none
+
+expect read("kept~{each("kept", "heat.0", "pressure.90000", "water_price.1", "moisture.5")}")
+  is none
+
+expect read("kept~lowest_humidity.595")?.is_humidity_widened == true
