@@ -64,3 +64,9 @@ action reset() {
   state.set_scenario(Scenario {})
   if await toasts.show_with_button("The inputs are reset.", "Undo") { state.set_scenario(before) }
 }
+
+task withdraw_undo {
+  restart on state.swaps
+
+  reset.stop()
+}

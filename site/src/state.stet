@@ -13,6 +13,9 @@ pub var scenario = Scenario {}
 pub var kept: Kept? = none
 pub var system = System.metric
 
+// An Undo is for the design that was current when it was offered, so each swap withdraws it.
+pub var swaps = 0
+
 // These stand between the scenario and the year, so that a change of weather doesn't run it again.
 pub live design = @scenario.design
 pub live efficiency = @scenario.efficiency
@@ -36,6 +39,7 @@ pub fn set_kept(kept: Kept?) { @kept = kept }
 
 pub fn swap_designs() {
   if edit @kept is some(other) { swap(edit @scenario, edit other) }
+  @swaps += 1
 }
 
 // Returns false if the value is out of the dial's range.

@@ -74,6 +74,12 @@ action choose_guideline(chosen: Guideline) {
   }
 }
 
+task withdraw_undo {
+  restart on state.swaps
+
+  choose_guideline.stop()
+}
+
 view LimitInputs() {
   <section>
     <h2><Icon name={icons.target}/>"Supply air limits"</h2>

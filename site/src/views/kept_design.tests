@@ -110,3 +110,20 @@ test "a kept design that reaches no hour blanks the bill, and changes nothing el
   expect sizing(tab)[..2] == ["Chiller needed | 1,109 kW | 0 kW", "Unreachable hours | 0 | 8,760"]
   expect (verdict(tab), figures(tab), tab.texts(css(".year :is(dd, td)"))) == before
 }
+
+test "a swap withdraws Undo, which would write over the design that it brings in" {
+  tab = open_tab("/?inputs=highest_temperature.290~kept~heat.500")
+  tab.type("Guideline", "ASHRAE allowable, class A1")
+  tab.click("Reset")
+  enter(tab, "Server heat", "700")
+  tab.click("Reset")
+  expect tab.count(css(".toast")) == 3
+  tab.click("Swap")
+  expect tab.count(css(".toast")) == 0 and differences(tab) == ["Server heat | 500 kW | 1000 kW"]
+}
+
+test "a reset can be undone after its result has been kept" {
+  tab = open_tab("/?inputs=heat.500")
+  for button in ["Reset", "Keep this design", "Undo"] { tab.click(button) }
+  expect differences(tab) == ["Server heat | 500 kW | 1000 kW"]
+}
