@@ -1,5 +1,7 @@
 import test_tabs { css, open_tab }
-import ../helpers { charges, enter, epw_file, open_file, priced_hours, savings, sizing, total_cost }
+import ../helpers {
+  charges, enter, epw_file, is_inside, open_file, priced_hours, savings, sizing, total_cost,
+}
 
 with test_tabs
 
@@ -76,6 +78,29 @@ test "with no hour to price, the bill has dashes and no saving" {
   expect priced_hours(tab) == "None of the 8,760 hours is priced"
   expect charges(tab).map(row => row.ends_with(" | – | –")) == [true; 4]
   expect savings(tab).is_empty()
+}
+
+test "every figure of the bill shows whole and on the screen, however large" {
+  set_time_limit(120s)
+  largest = "heat.500000~rise.30~fan_power.500~electricity_price.1000000~water_price.10000000"
+  inputs = each("heat.100000", largest, "{largest}~kept~heat.500000~cycles.20", "kept~heat.90000")
+  tab = open_tab("/?units=us&inputs={inputs}")
+  for width in [340, 600, 768, 1200, 1400] {
+    tab.resize(width, 900)
+    expect not tab.overflows_horizontally(css("html"))
+    line_height = tab.bounding_box(css(".charges .total", text: "Total cost")).height
+    for cost in total_cost(tab).split_text(" | ").list()[1..] {
+      figure = tab.bounding_box(css(".charges .total", text: cost))
+      expect is_inside(figure, tab.bounding_box(css(".charges")))
+      expect figure.height < 1.5 * line_height
+    }
+
+    expect is_inside(tab.bounding_box(css(".sizing table")), tab.bounding_box(css(".sizing")))
+    if inputs.contains("kept") {
+      table = tab.bounding_box(css(".differences table"))
+      expect is_inside(table, tab.bounding_box(css(".differences")))
+    }
+  }
 }
 
 expect saving(99_990.0, 100_000.0) == "saves 10, or <0.1%"

@@ -7,7 +7,7 @@ import ./comparison { Comparison, Line }
 
 // The row takes the focus when Forget goes.
 pub view KeepButtons() {
-  <div class="row end keep" tabindex="-1">
+  <div class="row keep" tabindex="-1">
     <button on.click={state.set_kept(Kept(state.scenario))}>
       <Icon name={icons.pin}/>"Keep this design"
     </button>
