@@ -1,9 +1,12 @@
 // What someone should know before they rely on the numbers.
+import ../rules/running_cost { cool_rating, hot_rating }
 import ../state
 
 pub view Assumptions() {
   live (rise, outdoors) =
     (state.unit(:temperature_rise).entry(30), state.unit(:temperature).entry(550))
+  live (cool, hot) =
+    (state.unit(:temperature).entry(cool_rating), state.unit(:temperature).entry(hot_rating))
 
   <section class="assumptions">
     <h2>"How it's worked out"</h2>
@@ -34,6 +37,18 @@ pub view Assumptions() {
       <Assumption name="Humidity below freezing is over ice">
         "Below freezing, humidity is taken over ice, as ASHRAE does, so a dew point there is a frost point. "
         "Weather reports usually give it over water, and the page then finds too little moisture."
+      </Assumption>
+      <Assumption name="The bill is added up hour by hour">
+        "The chiller uses its load divided by its COP, which follows the outdoor temperature in a straight "
+        "line from {@cool} to {@hot}, and is level beyond them. The fans use the airflow times the fan power. "
+        "Water bought is what evaporates, times cycles ÷ (cycles − 1) for the bleed-off. "
+        "The bill leaves out pumps, cooling towers and demand charges."
+      </Assumption>
+      <Assumption name="Costs are compared over the same hours">
+        "Chillers alone is a sealed room whose chiller takes all the servers' heat, with this design's COP "
+        "and fan electricity, and no water. A kept design uses the current pressure, prices and year. "
+        "An hour whose chiller is too small is priced as if it were large enough, and any other unreachable "
+        "hour is left out of every column. The chiller needed is the least that's never too small all year."
       </Assumption>
     </dl>
   </section>

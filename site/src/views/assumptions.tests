@@ -20,3 +20,11 @@ test "the page says that humidity below freezing is over ice, unlike a weather r
   tab = open_tab("/")
   expect says(tab, "taken over ice") and says(tab, "Weather reports usually give it over water")
 }
+
+test "the page explains the bill in either system, and says what it leaves out" {
+  tab = open_tab("/")
+  expect says(tab, "straight line from 10 °C to 35 °C") and says(tab, "a sealed room")
+  expect says(tab, "leaves out pumps, cooling towers and demand charges")
+  tab.click("°F")
+  expect says(tab, "straight line from 50 °F to 95 °F")
+}
