@@ -19,28 +19,29 @@ pub type Obstacle =
   | chiller_too_small(kilowatts_needed: Int, setting: Setting)
 
 // An obstacle without its details, for counting.
-pub table Reason | label: Str {
+pub table Reason    | label: Str {
   chiller_too_small | "Chiller too small"
-  coil_too_warm | "Coil too warm"
-  too_cold | "Too cold"
-  too_dry | "Too dry"
-  too_humid | "Too humid"
-  limits_conflict | "Limits conflict"
+  coil_too_warm     | "Coil too warm"
+  too_cold          | "Too cold"
+  too_dry           | "Too dry"
+  too_humid         | "Too humid"
+  limits_conflict   | "Limits conflict"
 }
 
 pub table Obstacle.reason(self) -> Reason {
   :chiller_too_small(_, _) => :chiller_too_small
-  :coil_too_warm => :coil_too_warm
-  :too_cold => :too_cold
-  :too_dry => :too_dry
-  :too_humid => :too_humid
-  :limits_conflict => :limits_conflict
+  :coil_too_warm           => :coil_too_warm
+  :too_cold                => :too_cold
+  :too_dry                 => :too_dry
+  :too_humid               => :too_humid
+  :limits_conflict         => :limits_conflict
 }
 
 // Says why no chiller, however large, could meet the limits.
 pub fn find(plant: Plant, outside: Air) -> Obstacle {
   proved require is_beyond_any_chiller(plant.design, outside)
   claim explains(result, plant.design, outside)
+  claim result is not :chiller_too_small(_, _)
 
   design = plant.design
   if plant.bands.is_empty() { return :limits_conflict }

@@ -55,14 +55,18 @@ pub fn Plant.new(design: Design) -> Plant {
   claim result.design == design
 
   bands = design.limits.bands(design.pressure)
-  var coil_surfaces = List.filled(1301, saturated(design.coldest_coil, design.pressure))
+  Plant { design, bands, coil_surfaces: surfaces_for(bands, design.coldest_coil, design.pressure) }
+}
+
+// This is given only part of the design, so that capacity.stet can see what it doesn't depend on.
+fn surfaces_for(bands: [Band], coldest: CoilTemperature, pressure: Pressure) -> List<Air> {
+  var surfaces = List.filled(1301, saturated(coldest, pressure))
   for band in bands {
-    if band.temperature <= design.coldest_coil { continue }
-    coil_surfaces[band.temperature + 600] =
-      best_surface(band.dampest_air(), design.coldest_coil, design.pressure)
+    if band.temperature <= coldest { continue }
+    surfaces[band.temperature + 600] = best_surface(band.dampest_air(), coldest, pressure)
   }
 
-  Plant { design, bands, coil_surfaces }
+  surfaces
 }
 
 // The air that touches the coil while it dries to a supply of this temperature.

@@ -10,10 +10,10 @@ pub Line is fields.Fields
 // A table with a column for each design. A phone has room for two side by side, and with more, each
 // line becomes a card.
 pub view Comparison(label: Str, corner: Str, headings: List<Text>, lines: List<Line>) {
-  live columns = [data_table.column("name", corner, sortable: false)]
-    + headings.map(heading => {
-      data_table.column(heading, heading, sortable: false, numeric: true, has_data: false)
-    })
+  live columns = [data_table.column("name", corner, sortable: false)] + headings.map(heading => {
+    data_table.column(heading, heading, sortable: false, numeric: true, has_data: false)
+  })
+
   live table = data_table.table(lines, line => line.name, @columns)
   live has_long_figure = lines.any(line => line.cells.any(cell => is_long(cell)))
 

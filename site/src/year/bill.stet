@@ -1,7 +1,9 @@
 // What a year costs to run, for a design and for what it's compared with.
-import ../rules/plant { ServerHeat }
+import ../rules/capacity { resized }
+import ../rules/plant { ChillerCapacity, Design, Plant, ServerHeat }
 import ../rules/running_cost { Efficiency, Prices }
-import ./survey { Demand, HourResult }
+import ../rules/weather { Weather }
+import ./survey { Demand, HourResult, capacity_in_each_hour, survey }
 
 // All that the bill knows of a design, which leaves out its chiller's capacity. An hour that can't
 // be priced has no demand.
@@ -52,4 +54,19 @@ fn charge_for(hours: [Demand], efficiency: Efficiency, prices: Prices) -> Charge
   fans = hours.sum(hour => efficiency.fan_draw(hour.airflow))
   water = hours.sum(hour => efficiency.water_bought(hour.water))
   Charge { chiller, fans, water, cost: prices.cost(chiller + fans, water) }
+}
+
+// A run is all that `bill_for` gets of the current design's plant, or of the kept one's.
+pub proof fn capacity_changes_no_cost(
+  design: Design,
+  capacity: ChillerCapacity,
+  hours: [Weather],
+  efficiency: Efficiency,
+) {
+  claim identical(
+    run_of(survey(Plant(resized(design, capacity)), hours), efficiency),
+    run_of(survey(Plant(design), hours), efficiency),
+  )
+
+  capacity_in_each_hour(design, capacity, hours)
 }

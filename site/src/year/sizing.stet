@@ -1,6 +1,9 @@
 // What size of chiller a year needs, and why its other hours are unreachable.
+import ../rules/capacity { resized }
 import ../rules/obstacle { Reason }
-import ./survey { HourResult }
+import ../rules/plant { ChillerCapacity, Design, Plant }
+import ../rules/weather { Weather }
+import ./survey { HourResult, capacity_in_each_hour, survey }
 
 // In whole kilowatts. It may be more than can be entered.
 pub fn chiller_needed(results: [HourResult]) -> Int {
@@ -15,4 +18,15 @@ pub fn chiller_needed(results: [HourResult]) -> Int {
 
 pub fn hours_lost_to(reason: Reason, results: [HourResult]) -> Int {
   results.count(hour => hour.reason == reason)
+}
+
+// With the chiller needed, no hour is lost for want of capacity, and with any less, some hour is.
+// Entering it doesn't change what's needed.
+pub proof fn needed_is_just_enough(design: Design, capacity: ChillerCapacity, hours: [Weather]) {
+  spec needed = chiller_needed(survey(Plant(design), hours))
+  spec after = survey(Plant(resized(design, capacity)), hours)
+  claim (hours_lost_to(:chiller_too_small, after) > 0) == (capacity < needed)
+  claim chiller_needed(after) == needed
+
+  capacity_in_each_hour(design, capacity, hours)
 }

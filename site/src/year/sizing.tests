@@ -1,7 +1,4 @@
-import ../rules/plant { ChillerCapacity, Design, Plant }
 import ../rules/limits { Guideline }
-import ../rules/weather { Weather }
-import ./survey { survey }
 
 // Generated limits mostly conflict, so some of the designs take a guideline's.
 fn with_guideline(design: Design, guideline: Guideline?) -> Design {
@@ -22,9 +19,9 @@ test "the chiller needed is enough, a kilowatt less isn't, and neither changes a
   needed = chiller_needed(results)
   for size in [0, needed - 1, needed, 1_000_000] {
     capacity = ChillerCapacity.of(size) else continue
-    resized = run_with(capacity, design, hours)
-    expect (hours_lost_to(:chiller_too_small, resized) > 0) == (capacity < needed)
-    expect resized.map(hour => hour.demand) == results.map(hour => hour.demand)
+    after = run_with(capacity, design, hours)
+    expect (hours_lost_to(:chiller_too_small, after) > 0) == (capacity < needed)
+    expect after.map(hour => hour.demand) == results.map(hour => hour.demand)
   }
 }
 

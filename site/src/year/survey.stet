@@ -1,9 +1,10 @@
 // Runs the plant through a year of weather, and adds up the results.
+import ../rules/capacity { capacity_chooses_nothing, resized }
 import ../rules/figures { Figures, figures_at, figures_for }
 import ../rules/mode { Mode }
 import ../rules/obstacle { Reason }
 import ../rules/operation { Operation, operate }
-import ../rules/plant { Plant }
+import ../rules/plant { ChillerCapacity, Design, Plant }
 import ../rules/weather { OutdoorTemperature, Weather }
 
 // Water is in liters, and chilling in watt-hours. An unreachable hour has a reason and no mode, and
@@ -86,6 +87,37 @@ fn demand_of(figures: Figures, weather: Weather) -> Demand {
     load: figures.exact_load,
     airflow: figures.airflow,
   }
+}
+
+// The capacity that's entered changes no hour's demand, and is too small for just the hours that
+// need more.
+pub proof fn capacity_in_each_hour(design: Design, capacity: ChillerCapacity, hours: [Weather]) {
+  spec before = survey(Plant(design), hours)
+  spec after = survey(Plant(resized(design, capacity)), hours)
+  claim every at in 0..hours.size { is_resized(after[at], before[at], capacity) }
+
+  prove every weather in hours {
+    is_resized(
+      run_hour(Plant(resized(design, capacity)), weather),
+      run_hour(Plant(design), weather),
+      capacity,
+    )
+  } by {
+    capacity_in_one_hour(design, capacity, weather)
+  }
+}
+
+proof fn capacity_in_one_hour(design: Design, capacity: ChillerCapacity, weather: Weather) {
+  spec after = run_hour(Plant(resized(design, capacity)), weather)
+  claim is_resized(after, run_hour(Plant(design), weather), capacity)
+
+  capacity_chooses_nothing(design, capacity, weather.at_intake(design.pressure).air)
+}
+
+pub spec fn is_resized(after: HourResult, before: HourResult, capacity: Int) -> Bool {
+  identical(after.demand, before.demand)
+    and after.least_capacity == before.least_capacity
+    and (after.reason == :chiller_too_small) == (capacity < before.least_capacity)
 }
 
 pub fn tally(results: [HourResult], includes: fn(Mode?) -> Bool) -> Tally {

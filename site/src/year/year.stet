@@ -24,7 +24,9 @@ pub live results = survey(state.plant, @hours)
 pub live kept_results = state.kept_design.map(design => survey(Plant(design), @hours))
 
 live run = run_of(@results, state.efficiency)
-live kept_run: Run? = if @kept_results is some(hours) and state.kept_efficiency is some(efficiency) {
+
+live kept_run: Run? = if @kept_results is some(hours)
+    and state.kept_efficiency is some(efficiency) {
   run_of(hours, efficiency)
 } else {
   none
