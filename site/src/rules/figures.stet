@@ -33,6 +33,13 @@ pub fn figures_for(operation: Operation, design: Design) -> Figures? {
 }
 
 pub fn figures_at(setting: Setting, intake: Stage, design: Design) -> Figures {
+  // The load that's priced is the coil's share of the servers' heat, like the one that's shown.
+  claim identical(
+    result.exact_load,
+    F64(design.heat * surplus_heat(design, intake.air, setting))
+      / F64(setting.blend.total() * design.heat_gain()),
+  )
+
   (outside, blend) = (intake.air, setting.blend)
   wetting = setting.wetting(outside)
   Figures {

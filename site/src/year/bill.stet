@@ -21,8 +21,24 @@ pub data Bill { hours: Int, current: Charge, alone: Charge, kept: Charge? }
 
 // This is none if no hour can be priced.
 pub fn bill_for(current: Run, kept: Run?, heat: ServerHeat, prices: Prices) -> Bill? {
-  // Every column is made from this one list, so they can't be for different hours.
+  spec other = kept else current
+  spec shared = shared_hours(current.demands, other.demands)
+  claim (result is none) == shared.is_empty()
+
+  // Every column is for the same hours, which are those that both designs can price.
+  claim if result is some(bill) {
+    bill.hours == shared.size
+      and adds_up(bill.current, shared.map(hour => hour.0), current.efficiency, prices)
+      and adds_up(bill.alone, shared.map(hour => sealed(hour.0, heat)), current.efficiency, prices)
+      and (bill.kept is none) == (kept is none)
+  }
+
+  claim if result?.kept is some(charge) {
+    adds_up(charge, shared.map(hour => hour.1), other.efficiency, prices)
+  }
+
   priced = pair_up(current.demands, kept?.demands else current.demands)
+  prove identical(priced[..], shared)
   if priced.is_empty() { return none }
   Bill {
     hours: priced.size,
@@ -35,6 +51,7 @@ pub fn bill_for(current: Run, kept: Run?, heat: ServerHeat, prices: Prices) -> B
 // The hours that both designs can price.
 fn pair_up(first: [Demand?], second: [Demand?]) -> List<(Demand, Demand)> {
   require first.size == second.size
+  claim identical(result, shared_hours(first, second))
 
   var pairs = List<(Demand, Demand)>()
   for at in 0..first.size {
@@ -50,10 +67,27 @@ fn sealed(demand: Demand, heat: ServerHeat) -> Demand {
 }
 
 fn charge_for(hours: [Demand], efficiency: Efficiency, prices: Prices) -> Charge {
+  claim adds_up(result, hours, efficiency, prices)
+
   chiller = hours.sum(hour => efficiency.chiller_draw(hour.load, hour.outdoors))
   fans = hours.sum(hour => efficiency.fan_draw(hour.airflow))
   water = hours.sum(hour => efficiency.water_bought(hour.water))
   Charge { chiller, fans, water, cost: prices.cost(chiller + fans, water) }
+}
+
+// The rest of this file is for the claims.
+
+spec fn shared_hours(first: [Demand?], second: [Demand?]) -> [(Demand, Demand)] {
+  range_list(0, first.size).flat_map(at => {
+    if first[at] is some(one) and second.get(at) is some(some(other)) { [(one, other)] } else { [] }
+  })
+}
+
+spec fn adds_up(charge: Charge, hours: [Demand], efficiency: Efficiency, prices: Prices) -> Bool {
+  identical(charge.chiller, hours.sum(hour => efficiency.chiller_draw(hour.load, hour.outdoors)))
+    and identical(charge.fans, hours.sum(hour => efficiency.fan_draw(hour.airflow)))
+    and identical(charge.water, hours.sum(hour => efficiency.water_bought(hour.water)))
+    and identical(charge.cost, prices.cost(charge.chiller + charge.fans, charge.water))
 }
 
 // A run is all that `bill_for` gets of the current design's plant, or of the kept one's.
