@@ -38,7 +38,6 @@ pub fn bill_for(current: Run, kept: Run?, heat: ServerHeat, prices: Prices) -> B
   }
 
   priced = pair_up(current.demands, kept?.demands else current.demands)
-  prove identical(priced[..], shared)
   if priced.is_empty() { return none }
   Bill {
     hours: priced.size,

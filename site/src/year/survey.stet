@@ -66,6 +66,8 @@ spec fn has_demand(hour: HourResult, plant: Plant, weather: Weather) -> Bool {
 fn run_hour(plant: Plant, weather: Weather) -> HourResult {
   claim uses_figures(result, plant, weather)
   claim has_demand(result, plant, weather)
+  claim (result.reason == :chiller_too_small)
+    == (plant.design.chiller_capacity < result.least_capacity)
 
   Operation { outside, outcome, .. } = operate(plant, weather)
   wanted = outcome.wanted_setting().map(setting => figures_at(setting, outside, plant.design))
