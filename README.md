@@ -28,7 +28,8 @@ only been tried in Chromium.
 - **Compare two designs.** "Keep this design" keeps every input but the outdoor weather, the air
   pressure and the two prices, which both designs share, as they do the year. The kept design gets
   its own column, and the inputs that differ are listed. "Swap" exchanges the two, and "Forget"
-  drops the kept one. Reset leaves it alone.
+  drops the kept one. Reset leaves it alone. A swap withdraws any Undo that's on offer, since that
+  was for the other design.
 - **Share it.** The address holds the inputs and the kept design, so a link or a bookmark brings
   them back. It doesn't hold a weather file. If a link's limits on humidity are under a point apart,
   the lowest is put a point under the highest, or the range becomes 0 to 1%, and the page says so.
@@ -47,7 +48,10 @@ only been tried in Chromium.
   water, and then the page finds about a fifth too little moisture at −20 °C.
 - **Some things aren't kept.** A reload drops the weather file. A click on the chart or the calendar
   replaces the typed weather, with no Undo, and an Undo also takes back what was typed since. A link
-  that's cut off inside a number is read as a smaller number.
+  that's cut off inside a number is read as a smaller number, and one that's cut off between two
+  inputs has the usual values for the rest. "Forget", and keeping a second design, have no Undo.
+- **Inputs in US units are kept in metric steps.** A fan power is taken to the nearest 0.01 kW per
+  m³/s, which is 0.005 W/cfm, and a water price to the nearest 0.001 per m³.
 
 ## The model
 
@@ -80,7 +84,8 @@ SPEC.md leaves these open, so they were decided here.
   cooling towers and demand charges are left out.
 - "Chillers alone" is a sealed room whose chiller takes all the servers' heat. It has the current
   design's COP and fan electricity, and no water.
-- A saving is also given as a percentage of the other's cost, unless that's zero.
+- A saving is also given as a percentage of the other's cost, unless that's zero. Equal costs are a
+  saving of 0.
 - An hour that's unreachable only because the chiller is too small is priced as if it were large
   enough. Any other hour that's unreachable, for either design, is left out of every column. With
   no hour to price, the bill has dashes and no saving.
@@ -181,6 +186,28 @@ near a zone's edge. With the usual inputs, a survey finds that the chillers come
 sooner than by ASHRAE's formula, and never later. Nothing is proved about that, or about what the
 formula would do to the water use.
 
+**Costs are only ever compared over the same hours.** It's proved that every column of the bill adds
+up just the hours that both designs can price, and that there's no bill just when there are none.
+An hour can be priced unless it's unreachable for a reason other than the chiller's size. Where the
+page shows figures for its weather, it's priced from those. The COP is proved to follow its line.
+The formulas that turn an hour into electricity, water bought and money, the sealed room, and the
+saving are only tested.
+
+**A chiller's capacity never changes a cost.** It's proved that every hour gives the bill the same
+load, airflow and water, whatever capacity is entered. The bill is given nothing else of the plant
+but the servers' heat.
+
+**The chiller needed is just enough.** It's proved, for any year and any capacity that can be
+entered, that some hour is unreachable for want of capacity just when that's less than the chiller
+needed, and that the capacity doesn't change what's needed. The button, and the counts of hours by
+reason, are only tested.
+
+**The bill's inputs and the kept design never change how the plant runs.** The plant is given only
+the current design and the weather, and it's proved that none of the six inputs changes either. It's
+also proved that a kept design takes the current weather, pressure and prices, that a swap loses
+nothing, and that no input is listed as differing unless it does, and none that's kept is missed.
+That the page passes these rules the right values, and lists the evaporator, is only tested.
+
 The proofs rely on the saturation curve rising, and on its getting steeper above freezing. The build
 makes a table of that curve, and stops if any entry is out of shape.
 
@@ -193,15 +220,15 @@ These are only tested:
   one was to hand.
 - All that's drawn. Page tests read back the figures, the tables, the chart, the diagram and the
   calendar. They measure that the diagram's figures show whole, with long ones in smaller type,
-  and that the fog's label keeps clear of the chart's legend.
+  that the fog's label keeps clear of the chart's legend, and that the bill fits a phone.
 
 ## The code
 
 In site/src, rules/ has the physics and the decision, with no page in it. Start at
 rules/control.stet. rules/sweep.stet finds the same modes for a whole row of the chart at once, so a
 change to which mode is chosen has to be made there too, or the proof fails. chart/ has the chart's
-geometry, year/ the hourly weather, and views/ the markup, with a style sheet beside each file.
-state.stet holds the inputs.
+geometry, year/ the hourly weather and the bill, and views/ the markup, with a style sheet beside
+each file. state.stet holds the inputs and the kept design.
 
 The page uses Stet's look, icons, data_table, toasts and uploads' file button. It leaves
 range_slider, whose thumbs can't push each other or announce anything but a bare whole number. It
