@@ -22,11 +22,12 @@ only been tried in Chromium.
 - **Try a whole year.** Open your site's EPW weather file, or pick one of six made-up climates, to
   get hours, water and chilling by mode. Pick any hour of the calendar to see it on the chart.
   A file sets the air pressure to its mean, and the year warns you while it's at any other.
-- **Price the year.** The bill gives the chiller's and the fans' electricity, the water bought and
-  the cost, beside those of chillers alone. The page also says what size of chiller the year needs,
-  with a button that enters it, and counts the unreachable hours by their reasons.
+- **Price the year.** The bill gives the chiller's and the fans' electricity, the water bought,
+  the peak demand, the demand charge and the total cost, beside those of chillers alone. The page
+  also says what size of chiller the year needs, with a button that enters it, and counts the
+  unreachable hours by their reasons.
 - **Compare two designs.** "Keep this design" keeps every input but the outdoor weather, the air
-  pressure and the two prices, which both designs share, as they do the year. The kept design gets
+  pressure and the three prices, which both designs share, as they do the year. The kept design gets
   its own column, and the inputs that differ are listed. "Swap" exchanges the two, and "Forget"
   drops the kept one. Reset leaves it alone. A swap withdraws any Undo that's on offer, since that
   was for the other design.
@@ -80,8 +81,14 @@ SPEC.md leaves these open, so they were decided here.
 - The chiller uses its load divided by its COP. That follows the outdoor temperature, in a straight
   line from 10 to 35 °C, and is level beyond them. The fans use the hour's airflow times the fan
   power. Water bought is water evaporated, times cycles ÷ (cycles − 1).
-- Each is added up hour by hour, and rounded only for display. Money has no currency sign. Pumps,
-  cooling towers and demand charges are left out.
+- Each is added up hour by hour. Every figure is rounded only for display, and money has no currency
+  sign. Pumps and cooling towers are left out.
+- An hour's draw is the chiller's electricity plus the fans', in kW, without the servers' own power.
+  A month's peak is its highest draw, by the months of the page's calendar, and each column has its
+  own peaks. Only priced hours count, so a month with none has a peak of 0.
+- "Peak demand" is the highest of the monthly peaks. "Demand charge" is those peaks added together,
+  times the demand price, and is part of the total cost and so of the savings. There's no ratchet,
+  and no rate by season or time of day. The price is usually 0, as it is in older links.
 - "Chillers alone" is a sealed room whose chiller takes all the servers' heat. It has the current
   design's COP and fan electricity, and no water.
 - A saving is also given as a percentage of the other's cost, unless that's zero. Equal costs are a
@@ -99,6 +106,8 @@ These must always hold:
   is.
 - The COPs, the fan power, the cycles, the prices and the kept design never change a mode, a damper
   position, the water use or a load.
+- With a demand price of 0, every cost and saving is that of the electricity and water alone.
+- The demand price changes nothing but the demand charge, the total costs and the savings.
 
 ## The rules, and what's proved
 
