@@ -51,7 +51,7 @@ pub fn charges(tab: BrowserTab) -> List<Text> {
   rows(tab.texts(css(".charges tbody :is(td, th)")), tab.count(css(".charges thead th")))
 }
 
-pub fn total_cost(tab: BrowserTab) -> Text { charges(tab)[3] }
+pub fn total_cost(tab: BrowserTab) -> Text { charges(tab)[4] }
 
 pub fn savings(tab: BrowserTab) -> List<Text> { tab.texts(css(".savings p")) }
 

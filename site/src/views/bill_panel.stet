@@ -68,11 +68,12 @@ view Charges() {
 }
 
 fn lines_for(charges: [Charge?]) -> List<Line> {
-  water = state.unit(:water_volume)
+  (water, power) = (state.unit(:water_volume), state.unit(:power))
   [
     Line { name: "Chiller electricity", cells: cells(charges, it => megawatt_hours(it.chiller)) },
     Line { name: "Fan electricity", cells: cells(charges, it => megawatt_hours(it.fans)) },
     Line { name: "Water bought", cells: cells(charges, it => water.amount(it.water)) },
+    Line { name: "Peak demand", cells: cells(charges, it => power.amount(it.peak)) },
     Line { name: "Total cost", cells: cells(charges, it => format_amount(it.cost)), kind: :total },
   ]
 }

@@ -12,14 +12,18 @@ test "the usual year is priced against chillers alone, at the same cost in eithe
     "Chiller electricity | 138 MWh | 1,660 MWh",
     "Fan electricity | 608 MWh | 608 MWh",
     "Water bought | 1,183 m³ | 0 m³",
+    "Peak demand | 440 kW | 404 kW",
     "Total cost | 91,843 | 272,160",
   ]
   expect priced_hours(tab) == "All 8,760 hours are priced"
   expect savings(tab) == ["Against chillers alone, this design saves 180,317, or 66.3%."]
   expect tab.texts(css(".totals dd"))[6] == "887 m³"
   tab.click("°F")
-  expect charges(tab)[2..]
-    == ["Water bought | 312,567 gal | 0 gal", "Total cost | 91,843 | 272,160"]
+  expect charges(tab)[2..] == [
+    "Water bought | 312,567 gal | 0 gal",
+    "Peak demand | 440 kW | 404 kW",
+    "Total cost | 91,843 | 272,160",
+  ]
 }
 
 test "an hour that's too much for the chiller is priced as if it were large enough" {
@@ -76,7 +80,7 @@ test "with no hour to price, the bill has dashes and no saving" {
   tab = open_tab("/")
   enter(tab, "Highest humidity", "5")
   expect priced_hours(tab) == "None of the 8,760 hours is priced"
-  expect charges(tab).map(row => row.ends_with(" | – | –")) == [true; 4]
+  expect charges(tab).map(row => row.ends_with(" | – | –")) == [true; 5]
   expect savings(tab).is_empty()
 }
 

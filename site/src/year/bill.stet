@@ -3,24 +3,30 @@ import ../rules/capacity { resized }
 import ../rules/plant { ChillerCapacity, Design, Plant, ServerHeat }
 import ../rules/running_cost { Efficiency, Prices }
 import ../rules/weather { Weather }
+import ./calendar { Month, date_of, hours_in_year }
 import ./survey { Demand, HourResult, capacity_in_each_hour, survey }
 
-// All that the bill knows of a design, which leaves out its chiller's capacity. An hour that can't
-// be priced has no demand.
+// All that the bill knows of a design, which leaves out its chiller's capacity. The demands start
+// with the year's first hour, and an hour that can't be priced has none.
 pub data Run { demands: List<Demand?>, efficiency: Efficiency }
 
 pub fn run_of(results: [HourResult], efficiency: Efficiency) -> Run {
   Run { demands: results.map(hour => hour.demand), efficiency }
 }
 
-// One column of the bill. Electricity is in kilowatt-hours, and water in liters.
-pub data Charge { chiller: F64, fans: F64, water: F64, cost: F64 }
+// An hour carries its month, since its place in a list says nothing once others are left out.
+data PricedHour { month: Month, demand: Demand }
+
+// One column of the bill. Electricity is in kilowatt-hours, water in liters and the peak in
+// kilowatts.
+pub data Charge { chiller: F64, fans: F64, water: F64, peak: F64, cost: F64 }
 
 // `alone` is for chillers alone.
 pub data Bill { hours: Int, current: Charge, alone: Charge, kept: Charge? }
 
 // This is none if no hour can be priced.
 pub fn bill_for(current: Run, kept: Run?, heat: ServerHeat, prices: Prices) -> Bill? {
+  require current.demands.size <= hours_in_year
   spec other = kept else current
   spec shared = shared_hours(current.demands, other.demands)
   claim (result is none) == shared.is_empty()
@@ -48,44 +54,78 @@ pub fn bill_for(current: Run, kept: Run?, heat: ServerHeat, prices: Prices) -> B
 }
 
 // The hours that both designs can price.
-fn pair_up(first: [Demand?], second: [Demand?]) -> List<(Demand, Demand)> {
-  require first.size == second.size
+fn pair_up(first: [Demand?], second: [Demand?]) -> List<(PricedHour, PricedHour)> {
+  require first.size == second.size <= hours_in_year
   claim identical(result, shared_hours(first, second))
 
-  var pairs = List<(Demand, Demand)>()
+  var pairs = List<(PricedHour, PricedHour)>()
   for at in 0..first.size {
-    if (first[at], second[at]) is (some(one), some(other)) { pairs.push((one, other)) }
+    if (first[at], second[at]) is (some(one), some(other)) {
+      (month, _) = date_of(at)
+      pairs.push((PricedHour { month, demand: one }, PricedHour { month, demand: other }))
+    }
   }
 
   pairs
 }
 
 // The same hour in a sealed room, whose chiller takes all the servers' heat.
-fn sealed(demand: Demand, heat: ServerHeat) -> Demand {
-  Demand { ..demand, load: F64(heat), water: 0.0 }
+fn sealed(hour: PricedHour, heat: ServerHeat) -> PricedHour {
+  PricedHour { ..hour, demand: Demand { ..hour.demand, load: F64(heat), water: 0.0 } }
 }
 
-fn charge_for(hours: [Demand], efficiency: Efficiency, prices: Prices) -> Charge {
+fn charge_for(hours: [PricedHour], efficiency: Efficiency, prices: Prices) -> Charge {
   claim adds_up(result, hours, efficiency, prices)
 
-  chiller = hours.sum(hour => efficiency.chiller_draw(hour.load, hour.outdoors))
-  fans = hours.sum(hour => efficiency.fan_draw(hour.airflow))
-  water = hours.sum(hour => efficiency.water_bought(hour.water))
-  Charge { chiller, fans, water, cost: prices.cost(chiller + fans, water) }
+  chiller = hours.sum(hour => efficiency.chiller_draw(hour.demand.load, hour.demand.outdoors))
+  fans = hours.sum(hour => efficiency.fan_draw(hour.demand.airflow))
+  water = hours.sum(hour => efficiency.water_bought(hour.demand.water))
+  peaks = monthly_peaks(hours, efficiency)
+  peak = peaks.max() else panic("a year has months")
+  Charge { chiller, fans, water, peak, cost: prices.cost(chiller + fans, water) }
+}
+
+// Each month's highest draw, from January on. It's 0 for a month with no hour to price.
+fn monthly_peaks(hours: [PricedHour], efficiency: Efficiency) -> List<F64> {
+  var peaks = List.filled(Month.all.size, 0.0)
+  for hour in hours {
+    (month, kilowatts) = (Int(hour.month), draw(hour.demand, efficiency))
+    if kilowatts > peaks[month] { peaks[month] = kilowatts }
+  }
+
+  peaks
+}
+
+// The servers' own power isn't counted.
+fn draw(demand: Demand, efficiency: Efficiency) -> F64 {
+  efficiency.chiller_draw(demand.load, demand.outdoors) + efficiency.fan_draw(demand.airflow)
 }
 
 // The rest of this file is for the claims.
 
-spec fn shared_hours(first: [Demand?], second: [Demand?]) -> [(Demand, Demand)] {
+spec fn shared_hours(first: [Demand?], second: [Demand?]) -> [(PricedHour, PricedHour)] {
+  require first.size <= hours_in_year
+
   range_list(0, first.size).flat_map(at => {
-    if first[at] is some(one) and second.get(at) is some(some(other)) { [(one, other)] } else { [] }
+    if first[at] is some(one) and second.get(at) is some(some(other)) {
+      month = date_of(at).0
+      [(PricedHour { month, demand: one }, PricedHour { month, demand: other })]
+    } else {
+      []
+    }
   })
 }
 
-spec fn adds_up(charge: Charge, hours: [Demand], efficiency: Efficiency, prices: Prices) -> Bool {
-  identical(charge.chiller, hours.sum(hour => efficiency.chiller_draw(hour.load, hour.outdoors)))
-    and identical(charge.fans, hours.sum(hour => efficiency.fan_draw(hour.airflow)))
-    and identical(charge.water, hours.sum(hour => efficiency.water_bought(hour.water)))
+spec fn adds_up(
+  charge: Charge,
+  hours: [PricedHour],
+  efficiency: Efficiency,
+  prices: Prices,
+) -> Bool {
+  chiller = hours.sum(hour => efficiency.chiller_draw(hour.demand.load, hour.demand.outdoors))
+  identical(charge.chiller, chiller)
+    and identical(charge.fans, hours.sum(hour => efficiency.fan_draw(hour.demand.airflow)))
+    and identical(charge.water, hours.sum(hour => efficiency.water_bought(hour.demand.water)))
     and identical(charge.cost, prices.cost(charge.chiller + charge.fans, charge.water))
 }
 
