@@ -51,7 +51,10 @@ pub fn charges(tab: BrowserTab) -> List<Text> {
   rows(tab.texts(css(".charges tbody :is(td, th)")), tab.count(css(".charges thead th")))
 }
 
-pub fn total_cost(tab: BrowserTab) -> Text { charges(tab)[4] }
+// The bill's last three lines: the peak demand, the demand charge and the total cost.
+pub fn demand_and_total(tab: BrowserTab) -> List<Text> { charges(tab)[3..] }
+
+pub fn total_cost(tab: BrowserTab) -> Text { charges(tab)[5] }
 
 pub fn savings(tab: BrowserTab) -> List<Text> { tab.texts(css(".savings p")) }
 

@@ -36,7 +36,7 @@ pub fn swap(edit current: Scenario, edit kept: Kept) {
 
 pub fn is_kept(dial: Dial) -> Bool {
   not dial.measures_humidity()
-    and dial is not :temperature | :pressure | :electricity_price | :water_price
+    and dial is not :temperature | :pressure | :electricity_price | :water_price | :demand_price
 }
 
 // The evaporator has no dial, so it isn't among these.

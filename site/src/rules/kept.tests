@@ -5,7 +5,7 @@ test "every input is kept but the weather, the pressure and the prices" {
   restored = Kept(turned).put_in(Scenario {})
   shared = [
     Dial.temperature, :relative_humidity, :dew_point, :wet_bulb, :moisture, :pressure,
-    :electricity_price, :water_price,
+    :electricity_price, :water_price, :demand_price,
   ]
 
   expect restored == if shared.has(dial) { Scenario {} } else { turned }

@@ -77,4 +77,5 @@ expect read(each("heat", "heat.", "heat.0", "heat.5~color.3", "rise.1e3")) is no
 expect read("kept~{each("kept", "heat.0", "pressure.90000", "water_price.1", "moisture.5")}")
   is none
 
+expect read("kept~demand_price.1") is none
 expect read("kept~lowest_humidity.595")?.is_humidity_widened == true

@@ -15,6 +15,9 @@ pub type Cycles = Int where 20 <= it <= 100
 pub type ElectricityPrice = Int where 0 <= it <= 1_000_000
 pub type WaterPrice = Int where 0 <= it <= 10_000_000
 
+// In hundredths, for each kilowatt of a month's highest draw.
+pub type DemandPrice = Int where 0 <= it <= 10_000_000
+
 // The outdoor temperatures at which the two COPs are given.
 pub const cool_rating = 100
 pub const hot_rating = 350
@@ -53,8 +56,15 @@ pub fn Efficiency.water_bought(self, evaporated: F64) -> F64 {
   evaporated * F64(@cycles) / F64(@cycles - 10)
 }
 
-pub data Prices { electricity: ElectricityPrice = 120, water: WaterPrice = 2000 }
+pub data Prices {
+  electricity: ElectricityPrice = 120,
+  water: WaterPrice = 2000,
+  demand: DemandPrice = 0,
+}
 
-pub fn Prices.cost(self, kilowatt_hours: F64, liters: F64) -> F64 {
+pub fn Prices.usage_cost(self, kilowatt_hours: F64, liters: F64) -> F64 {
   (kilowatt_hours * F64(@electricity) + liters / 1000.0 * F64(@water)) / 1000.0
 }
+
+// `kilowatts` is the monthly peaks, added together.
+pub fn Prices.demand_charge(self, kilowatts: F64) -> F64 { kilowatts * F64(@demand) / 100.0 }

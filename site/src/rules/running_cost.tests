@@ -10,4 +10,5 @@ test "a chiller may be better in the heat" {
 
 expect Efficiency { fan_power: 150 }.fan_draw(70.0) == 105.0
 expect Efficiency { cycles: 25 }.water_bought(900.0) == 1500.0
-expect Prices {}.cost(1000.0, 5000.0) == 130.0
+expect Prices {}.usage_cost(1000.0, 5000.0) == 130.0
+expect Prices { demand: 1525 }.demand_charge(200.0) == 3050.0

@@ -37,6 +37,7 @@ pub table Dial        | label: Str                | quantity: Quantity | least: 
   cycles              | "Cycles of concentration" | :ratio             | 20         | 100
   electricity_price   | "Electricity price"       | :electricity_price | 0          | 1_000_000
   water_price         | "Water price"             | :water_price       | 0          | 10_000_000
+  demand_price        | "Demand price"            | :demand_price      | 0          | 10_000_000
 }
 
 // A COP is named for the temperature that it's given at.
@@ -96,6 +97,7 @@ pub fn Scenario.reading(self, dial: Dial) -> Int? {
     :cycles => @efficiency.cycles
     :electricity_price => @prices.electricity
     :water_price => @prices.water
+    :demand_price => @prices.demand
   }
 
   value
@@ -120,7 +122,8 @@ pub fn Scenario.turn(edit self, dial: Dial, value: Int) -> Bool {
 
   // How the plant runs follows from the design and the weather, and the bill's dials change
   // neither.
-  claim if dial is :cool_cop | :hot_cop | :fan_power | :cycles | :electricity_price | :water_price {
+  claim if dial is :cool_cop | :hot_cop | :fan_power | :cycles | :electricity_price | :water_price
+      | :demand_price {
     @design == old @design and @weather == old @weather
   }
 
@@ -154,6 +157,7 @@ pub fn Scenario.turn(edit self, dial: Dial, value: Int) -> Bool {
     :cycles => @efficiency.cycles = value
     :electricity_price => @prices.electricity = value
     :water_price => @prices.water = value
+    :demand_price => @prices.demand = value
   }
 
   true

@@ -20,6 +20,7 @@ pub type Quantity =
   | fan_power
   | electricity_price
   | water_price
+  | demand_price
 
 // A stored number is shown as `stored * scale + offset`, to this many decimal places.
 pub data Unit { symbol: Text, scale: F64, places: Int, offset: F64 = 0.0 } where 0 <= places <= 3
@@ -55,6 +56,7 @@ pub table Quantity.unit(self, system: System) -> Unit {
   :electricity_price | _       => Unit { symbol: "per kWh", scale: 0.001, places: 3 }
   :water_price       | :metric => Unit { symbol: "per m³", scale: 0.001, places: 3 }
   :water_price       | :us     => Unit { symbol: "per 1,000 gal", scale: 0.001 / gallons_per_liter, places: 3 }
+  :demand_price      | _       => Unit { symbol: "per kW a month", scale: 0.01, places: 2 }
 }
 
 pub fn Unit.from_stored(self, stored: F64) -> F64 { stored * @scale + @offset }

@@ -34,6 +34,7 @@ test "nor does typing a fan power or a price" {
     (Quantity.fan_power, 500),
     (Quantity.electricity_price, 1_000_000),
     (Quantity.water_price, 10_000_000),
+    (Quantity.demand_price, 10_000_000),
   )
 
   unit = quantity.unit(each(System.all))

@@ -74,6 +74,7 @@ fn lines_for(charges: [Charge?]) -> List<Line> {
     Line { name: "Fan electricity", cells: cells(charges, it => megawatt_hours(it.fans)) },
     Line { name: "Water bought", cells: cells(charges, it => water.amount(it.water)) },
     Line { name: "Peak demand", cells: cells(charges, it => power.amount(it.peak)) },
+    Line { name: "Demand charge", cells: cells(charges, it => format_amount(it.demand_charge)) },
     Line { name: "Total cost", cells: cells(charges, it => format_amount(it.cost)), kind: :total },
   ]
 }

@@ -1,6 +1,7 @@
 import test_tabs { css, open_tab }
 import ../helpers {
-  charges, enter, epw_file, is_inside, open_file, priced_hours, savings, sizing, total_cost,
+  charges, demand_and_total, enter, epw_file, is_inside, open_file, priced_hours, savings, sizing,
+  total_cost,
 }
 
 with test_tabs
@@ -13,6 +14,7 @@ test "the usual year is priced against chillers alone, at the same cost in eithe
     "Fan electricity | 608 MWh | 608 MWh",
     "Water bought | 1,183 m³ | 0 m³",
     "Peak demand | 440 kW | 404 kW",
+    "Demand charge | 0 | 0",
     "Total cost | 91,843 | 272,160",
   ]
   expect priced_hours(tab) == "All 8,760 hours are priced"
@@ -22,6 +24,7 @@ test "the usual year is priced against chillers alone, at the same cost in eithe
   expect charges(tab)[2..] == [
     "Water bought | 312,567 gal | 0 gal",
     "Peak demand | 440 kW | 404 kW",
+    "Demand charge | 0 | 0",
     "Total cost | 91,843 | 272,160",
   ]
 }
@@ -68,6 +71,58 @@ test "a small room's load isn't rounded before it's priced" {
   expect total_cost(tab) == "Total cost | 1,372,756 | 2,920,000"
 }
 
+test "a demand price adds to the totals and the saving, and reads the same in either system" {
+  tab = open_tab("/")
+  before = (charges(tab), sizing(tab))
+  enter(tab, "Demand price", "15")
+  expect charges(tab)[..4] == before.0[..4] and sizing(tab) == before.1
+  for system in ["°C", "°F"] {
+    tab.click(system)
+    expect tab.value("Demand price") == "15" and tab.is_visible("per kW a month")
+    expect demand_and_total(tab) == [
+      "Peak demand | 440 kW | 404 kW",
+      "Demand charge | 30,210 | 54,836",
+      "Total cost | 122,053 | 326,996",
+    ]
+    expect savings(tab) == ["Against chillers alone, this design saves 204,942, or 62.7%."]
+    expect sizing(tab)[0] == "Chiller needed | 1,109 kW"
+  }
+}
+
+test "in the tropics the design has the larger demand charge too, whatever its capacity" {
+  tab = open_tab("/")
+  enter(tab, "Demand price", "15")
+  tab.type("Climate", "Humid tropics (made up)")
+  for capacity in ["2000", "0"] {
+    enter(tab, "Chiller capacity", capacity)
+    expect demand_and_total(tab) == [
+      "Peak demand | 427 kW | 377 kW",
+      "Demand charge | 71,969 | 65,604",
+      "Total cost | 433,387 | 410,532",
+    ]
+    expect savings(tab) == ["Against chillers alone, this design costs 22,855 more, or 5.6%."]
+  }
+}
+
+test "two muggy hours are charged once in one month, and twice across two" {
+  tab = open_tab("/")
+  enter(tab, "Demand price", "10")
+  enter(tab, "Fan power", "0")
+  february = 31 * 24
+  open_file(tab, "mild.epw", epw_file(_ => "22.5,10.0,45,101325"))
+  expect charges(tab)[3..5] == ["Peak demand | 0 kW | 222 kW", "Demand charge | 0 | 26,667"]
+  for (name, muggy, charged) in [
+    ("within.epw", [february - 2, february - 1], "3,102 | 27,222"),
+    ("across.epw", [february - 1, february], "6,204 | 27,778"),
+  ] {
+    open_file(tab, name, epw_file(hour => {
+      if muggy.has(hour) { "30.0,25.0,75,101325" } else { "22.5,10.0,45,101325" }
+    }))
+
+    expect charges(tab)[3..5] == ["Peak demand | 310 kW | 278 kW", "Demand charge | {charged}"]
+  }
+}
+
 test "there's no percentage of a cost that's zero" {
   tab = open_tab("/")
   enter(tab, "Electricity price", "0")
@@ -80,7 +135,7 @@ test "with no hour to price, the bill has dashes and no saving" {
   tab = open_tab("/")
   enter(tab, "Highest humidity", "5")
   expect priced_hours(tab) == "None of the 8,760 hours is priced"
-  expect charges(tab).map(row => row.ends_with(" | – | –")) == [true; 5]
+  expect charges(tab).map(row => row.ends_with(" | – | –")) == [true; 6]
   expect savings(tab).is_empty()
 }
 

@@ -138,5 +138,6 @@ view CostInputs() {
     <DialField dial={:cycles}/>
     <DialField dial={:electricity_price}/>
     <DialField dial={:water_price}/>
+    <DialField dial={:demand_price}/>
   </section>
 }

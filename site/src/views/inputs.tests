@@ -5,11 +5,11 @@ with test_tabs
 
 const cost_labels: List<Text> = [
   "Chiller COP at 10 °C", "Chiller COP at 35 °C", "Fan power", "Cycles of concentration",
-  "Electricity price", "Water price",
+  "Electricity price", "Water price", "Demand price",
 ]
 
-const usual_costs: List<Text> = ["6", "3", "1", "4", "0.12", "2"]
-const other_costs: List<Text> = ["7.1", "2.9", "0.53", "2.5", "0.123", "4.567"]
+const usual_costs: List<Text> = ["6", "3", "1", "4", "0.12", "2", "0"]
+const other_costs: List<Text> = ["7.1", "2.9", "0.53", "2.5", "0.123", "4.567", "0.01"]
 
 fn costs(tab: BrowserTab) -> List<Text> { cost_labels.map(label => tab.value(label)) }
 
@@ -26,6 +26,8 @@ test "each of the bill's inputs takes both ends of its range, and not a step pas
     ("Cycles of concentration", "1.9", "2", "10", "10.1", "Enter 2 to 10."),
     ("Electricity price", "-0.001", "0", "1000", "1000.001", "Enter 0 to 1000 per kWh."),
     ("Water price", "-0.001", "0", "10000", "10000.001", "Enter 0 to 10000 per m³."),
+    ("Demand price", "-1", "0.01", "100000", "100001", "Enter 0 to 100000 per kW a month."),
+    ("Demand price", "-0.01", "0", "100000", "100000.01", "Enter 0 to 100000 per kW a month."),
   ] {
     for (refused, taken) in [(under, least), (over, most)] {
       before = tab.value(label)
@@ -47,7 +49,7 @@ test "the bill's inputs are shown and typed in US units" {
   enter(tab, "Water price", "10")
   expect tab.value("Fan power") == "0.5" and tab.value("Water price") == "10"
   tab.click("°C")
-  expect costs(tab) == ["6", "3", "1.06", "4", "0.12", "2.642"]
+  expect costs(tab) == ["6", "3", "1.06", "4", "0.12", "2.642", "0"]
 }
 
 test "an older link has the usual costs, a reload keeps others, and Reset restores them" {

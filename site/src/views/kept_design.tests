@@ -1,6 +1,7 @@
 import test_tabs { BrowserTab, css, open_tab }
 import ../helpers {
-  charges, differences, enter, figures, priced_hours, savings, sizing, total_cost, verdict,
+  charges, demand_and_total, differences, enter, figures, priced_hours, savings, sizing, total_cost,
+  verdict,
 }
 
 with test_tabs
@@ -13,11 +14,13 @@ fn keep_usual_design() -> BrowserTab {
   tab
 }
 
-// The current design's, and the kept one's.
-fn costs(tab: BrowserTab) -> (Text, Text) {
-  cells = total_cost(tab).split_text(" | ").list()
+// The current design's cell, and the kept one's.
+fn designs_in(row: Text) -> (Text, Text) {
+  cells = row.split_text(" | ").list()
   (cells[1], cells[3])
 }
+
+fn costs(tab: BrowserTab) -> (Text, Text) { designs_in(total_cost(tab)) }
 
 test "wider limits are compared with the usual ones, and the two can be swapped" {
   tab = keep_usual_design()
@@ -74,6 +77,32 @@ test "the kept design follows the year and the prices, and outlasts a reset" {
   expect differences(tab) == ["Cycles of concentration | 2 | 4"] and not tab.is_visible(same)
   tab.click("Reset")
   expect costs(tab) == ("108,189", "108,189")
+}
+
+test "both designs share the demand price, which a link carries and Reset restores" {
+  tab = open_tab("/")
+  enter(tab, "Demand price", "15")
+  tab.click("Keep this design")
+  tab.type("Guideline", "ASHRAE allowable, class A1")
+  expect demand_and_total(tab).map(designs_in)
+    == [("417 kW", "440 kW"), ("24,478", "30,210"), ("102,113", "122,053")]
+  expect savings(tab)[1] == "Against the kept one, this design saves 19,941, or 16.3%."
+
+  limits = differences(tab)
+  enter(tab, "Demand price", "20")
+  expect costs(tab) == ("110,272", "132,123") and limits.size == 6 and differences(tab) == limits
+
+  tab.click("Copy link")
+  (_, query) = "{tab.copied() else ""}".cut('?')
+  other = open_tab("/?{query else ""}", browser: "other")
+  expect other.value("Demand price") == "20"
+  expect (charges(other), savings(other), differences(other))
+    == (charges(tab), savings(tab), limits)
+
+  other.click("Swap")
+  expect other.value("Demand price") == "20" and costs(other) == ("132,123", "110,272")
+  tab.click("Reset")
+  expect tab.value("Demand price") == "0" and costs(tab) == ("91,843", "91,843")
 }
 
 test "it follows the pressure too, and a swap leaves that and the weather alone" {

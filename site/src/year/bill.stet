@@ -19,7 +19,7 @@ data PricedHour { month: Month, demand: Demand }
 
 // One column of the bill. Electricity is in kilowatt-hours, water in liters and the peak in
 // kilowatts.
-pub data Charge { chiller: F64, fans: F64, water: F64, peak: F64, cost: F64 }
+pub data Charge { chiller: F64, fans: F64, water: F64, peak: F64, demand_charge: F64, cost: F64 }
 
 // `alone` is for chillers alone.
 pub data Bill { hours: Int, current: Charge, alone: Charge, kept: Charge? }
@@ -82,7 +82,9 @@ fn charge_for(hours: [PricedHour], efficiency: Efficiency, prices: Prices) -> Ch
   water = hours.sum(hour => efficiency.water_bought(hour.demand.water))
   peaks = monthly_peaks(hours, efficiency)
   peak = peaks.max() else panic("a year has months")
-  Charge { chiller, fans, water, peak, cost: prices.cost(chiller + fans, water) }
+  demand_charge = prices.demand_charge(peaks.sum())
+  cost = prices.usage_cost(chiller + fans, water) + demand_charge
+  Charge { chiller, fans, water, peak, demand_charge, cost }
 }
 
 // Each month's highest draw, from January on. It's 0 for a month with no hour to price.
@@ -126,7 +128,10 @@ spec fn adds_up(
   identical(charge.chiller, chiller)
     and identical(charge.fans, hours.sum(hour => efficiency.fan_draw(hour.demand.airflow)))
     and identical(charge.water, hours.sum(hour => efficiency.water_bought(hour.demand.water)))
-    and identical(charge.cost, prices.cost(charge.chiller + charge.fans, charge.water))
+    and identical(
+      charge.cost,
+      prices.usage_cost(charge.chiller + charge.fans, charge.water) + charge.demand_charge,
+    )
 }
 
 // A run is all that `bill_for` gets of the current design's plant, or of the kept one's.
