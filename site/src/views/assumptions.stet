@@ -42,7 +42,14 @@ pub view Assumptions() {
         "The chiller uses its load divided by its COP, which follows the outdoor temperature in a straight "
         "line from {@cool} to {@hot}, and is level beyond them. The fans use the airflow times the fan power. "
         "Water bought is what evaporates, times cycles ÷ (cycles − 1) for the bleed-off. "
-        "The bill leaves out pumps, cooling towers and demand charges."
+        "The bill leaves out pumps and cooling towers."
+      </Assumption>
+      <Assumption name="Demand is charged on each month's peak">
+        "An hour's draw is the chiller's electricity plus the fans', without the servers' own power. "
+        "A month's peak is the highest draw of its priced hours, and each column has its own. "
+        "Peak demand is the highest of those peaks. The demand charge is the monthly peaks added together, "
+        "times the demand price, and is part of the total cost. "
+        "There's no ratchet, and no rate by season or time of day."
       </Assumption>
       <Assumption name="Costs are compared over the same hours">
         "Chillers alone is a sealed room whose chiller takes all the servers' heat, with this design's COP "

@@ -24,7 +24,14 @@ test "the page says that humidity below freezing is over ice, unlike a weather r
 test "the page explains the bill in either system, and says what it leaves out" {
   tab = open_tab("/")
   expect says(tab, "straight line from 10 °C to 35 °C") and says(tab, "a sealed room")
-  expect says(tab, "leaves out pumps, cooling towers and demand charges")
+  expect says(tab, "leaves out pumps and cooling towers.")
   tab.click("°F")
   expect says(tab, "straight line from 50 °F to 95 °F")
+}
+
+test "the page explains the demand charge" {
+  tab = open_tab("/")
+  expect says(tab, "the chiller's electricity plus the fans', without the servers' own power")
+  expect says(tab, "the monthly peaks added together, times the demand price")
+  expect says(tab, "no ratchet")
 }
