@@ -142,6 +142,7 @@ test "with no hour to price, the bill has dashes and no saving" {
 test "every figure of the bill shows whole and on the screen, however large" {
   set_time_limit(120s)
   largest = "heat.500000~rise.30~fan_power.500~electricity_price.1000000~water_price.10000000"
+    + "~demand_price.10000000"
   inputs = each("heat.100000", largest, "{largest}~kept~heat.500000~cycles.20", "kept~heat.90000")
   tab = open_tab("/?units=us&inputs={inputs}")
   for width in [340, 600, 768, 1200, 1400] {
@@ -150,6 +151,12 @@ test "every figure of the bill shows whole and on the screen, however large" {
     line_height = tab.bounding_box(css(".charges .total", text: "Total cost")).height
     for cost in total_cost(tab).split_text(" | ").list()[1..] {
       figure = tab.bounding_box(css(".charges .total", text: cost))
+      expect is_inside(figure, tab.bounding_box(css(".charges")))
+      expect figure.height < 1.5 * line_height
+    }
+
+    for charge in charges(tab)[4].split_text(" | ").list()[1..].filter(cell => cell != "0") {
+      figure = tab.bounding_box(css(".charges .plain", text: charge))
       expect is_inside(figure, tab.bounding_box(css(".charges")))
       expect figure.height < 1.5 * line_height
     }
