@@ -67,4 +67,8 @@ pub fn Prices.usage_cost(self, kilowatt_hours: F64, liters: F64) -> F64 {
 }
 
 // `kilowatts` is the monthly peaks, added together.
-pub fn Prices.demand_charge(self, kilowatts: F64) -> F64 { kilowatts * F64(@demand) / 100.0 }
+pub fn Prices.demand_charge(self, kilowatts: F64) -> F64 {
+  claim if @demand == 0 and kilowatts.is_finite() { result == 0.0 }
+
+  kilowatts * F64(@demand) / 100.0
+}

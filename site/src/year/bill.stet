@@ -1,7 +1,7 @@
 // What a year costs to run, for a design and for what it's compared with.
 import ../rules/capacity { resized }
 import ../rules/plant { ChillerCapacity, Design, Plant, ServerHeat }
-import ../rules/running_cost { Efficiency, Prices }
+import ../rules/running_cost { DemandPrice, Efficiency, Prices }
 import ../rules/weather { Weather }
 import ./calendar { Month, date_of, hours_in_year }
 import ./survey { Demand, HourResult, capacity_in_each_hour, survey }
@@ -26,9 +26,11 @@ pub data Bill { hours: Int, current: Charge, alone: Charge, kept: Charge? }
 
 // This is none if no hour can be priced.
 pub fn bill_for(current: Run, kept: Run?, heat: ServerHeat, prices: Prices) -> Bill? {
-  require current.demands.size <= hours_in_year
+  require (kept else current).demands.size == current.demands.size <= hours_in_year
   spec other = kept else current
   spec shared = shared_hours(current.demands, other.demands)
+  claim never panics
+  claim terminates
   claim (result is none) == shared.is_empty()
 
   // Every column is for the same hours, which are those that both designs can price.
@@ -89,6 +91,18 @@ fn charge_for(hours: [PricedHour], efficiency: Efficiency, prices: Prices) -> Ch
 
 // Each month's highest draw, from January on. It's 0 for a month with no hour to price.
 fn monthly_peaks(hours: [PricedHour], efficiency: Efficiency) -> List<F64> {
+  claim result.size == 12
+  claim every hour in hours {
+    not (draw(hour.demand, efficiency) > result[Int(hour.month)])
+  }
+
+  // No month is charged for more than was drawn in one of its own hours.
+  claim every month: Month {
+    result[Int(month)] == 0.0 or any hour in hours {
+      hour.month == month and draw(hour.demand, efficiency) == result[Int(month)]
+    }
+  }
+
   var peaks = List.filled(Month.all.size, 0.0)
   for hour in hours {
     (month, kilowatts) = (Int(hour.month), draw(hour.demand, efficiency))
@@ -125,9 +139,13 @@ spec fn adds_up(
   prices: Prices,
 ) -> Bool {
   chiller = hours.sum(hour => efficiency.chiller_draw(hour.demand.load, hour.demand.outdoors))
+  peaks = monthly_peaks(hours, efficiency)
   identical(charge.chiller, chiller)
     and identical(charge.fans, hours.sum(hour => efficiency.fan_draw(hour.demand.airflow)))
     and identical(charge.water, hours.sum(hour => efficiency.water_bought(hour.demand.water)))
+    and peaks.has(charge.peak)
+    and peaks.all(peak => peak <= charge.peak)
+    and identical(charge.demand_charge, prices.demand_charge(peaks.sum()))
     and identical(
       charge.cost,
       prices.usage_cost(charge.chiller + charge.fans, charge.water) + charge.demand_charge,
@@ -147,4 +165,26 @@ pub proof fn capacity_changes_no_cost(
   )
 
   capacity_in_each_hour(design, capacity, hours)
+}
+
+// In every column, the demand price changes only the demand charge and the total cost.
+pub proof fn demand_price_changes_only_costs(
+  current: Run,
+  kept: Run?,
+  heat: ServerHeat,
+  prices: Prices,
+  demand: DemandPrice,
+) {
+  require (kept else current).demands.size == current.demands.size <= hours_in_year
+
+  spec before = bill_for(current, kept, heat, prices)
+  spec after = bill_for(current, kept, heat, Prices { ..prices, demand })
+  claim identical(after.map(bill => bill.hours), before.map(bill => bill.hours))
+  claim identical(usage(after?.current), usage(before?.current))
+  claim identical(usage(after?.alone), usage(before?.alone))
+  claim identical(usage(after?.kept), usage(before?.kept))
+}
+
+spec fn usage(column: Charge?) -> Charge? {
+  column.map(charge => Charge { ..charge, demand_charge: 0.0, cost: 0.0 })
 }

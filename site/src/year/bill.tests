@@ -1,3 +1,5 @@
+import ../rules/limits { Guideline }
+
 fn demand(outdoors: Int, kilowatts: Int, liters: F64) -> Demand? {
   Demand { outdoors, load: F64(kilowatts), water: liters, airflow: 70.0 }
 }
@@ -121,4 +123,21 @@ test "an hour that either design can't price sets no peak in any column" {
   current = run_with([(0, 6000), (1, 600), (4000, 6000)])
   kept = run_with([(1, 60), (2, 6000), (8000, 6000)])
   expect demand_charges(current, kept) == [170.0, 270.0, 80.0]
+}
+
+// Generated limits mostly conflict, so the design takes a guideline's.
+test "with no demand price, any design costs just what its electricity and water do" (
+  given: Design,
+  guideline: Guideline,
+  hours: List<Weather>,
+  efficiency: Efficiency,
+  prices: Prices,
+) {
+  design = Design { ..given, limits: guideline.limits() }
+  run = run_of(survey(Plant(design), hours), efficiency)
+  bill = bill_for(run, run, design.heat, Prices { ..prices, demand: 0 }) else return
+  for charge in [bill.current, bill.alone, bill.kept else panic("one is kept")] {
+    expect charge.demand_charge == 0.0
+    expect charge.cost == prices.usage_cost(charge.chiller + charge.fans, charge.water)
+  }
 }

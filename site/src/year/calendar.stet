@@ -23,6 +23,9 @@ pub table Month | label: Str  | days: Int {
 
 // The month, and the day of it.
 pub fn date_of(hour: Hour) -> (Month, Int) {
+  claim 1 <= result.1 <= result.0.days
+  claim Month.all[..Int(result.0)].sum(month => month.days) + result.1 - 1 == hour / 24
+
   var days_left: Int = hour / 24
   for month in Month.all {
     if days_left < month.days { return (month, days_left + 1) }
