@@ -202,6 +202,17 @@ page shows figures for its weather, it's priced from those. The COP is proved to
 The formulas that turn an hour into electricity, water bought and money, the sealed room, and the
 saving are only tested.
 
+**Demand is charged on each month's peak.** It's proved that every priced hour falls in its month of
+the calendar, that no such hour draws more than its month's peak, and that a peak is either 0 or the
+draw of one of that month's hours. In every column, "Peak demand" is proved to be the highest of its
+twelve peaks, the charge to come from their sum, and the total to include the charge. The formulas
+for an hour's draw and for the charge, and the lengths of the months, are only tested.
+
+**The demand price changes only the demand charge, the totals and the savings.** It's proved that it
+changes neither the hours that are priced nor any other line of any column, and that a price of 0
+makes the charge 0 for any finite peaks. That the totals and savings are then just those of the
+electricity and water is only tested.
+
 **A chiller's capacity never changes a cost.** It's proved that every hour gives the bill the same
 load, airflow and water, whatever capacity is entered. The bill is given nothing else of the plant
 but the servers' heat.
@@ -212,10 +223,10 @@ needed, and that the capacity doesn't change what's needed. The button, and the 
 reason, are only tested.
 
 **The bill's inputs and the kept design never change how the plant runs.** The plant is given only
-the current design and the weather, and it's proved that none of the six inputs changes either. It's
-also proved that a kept design takes the current weather, pressure and prices, that a swap loses
-nothing, and that no input is listed as differing unless it does, and none that's kept is missed.
-That the page passes these rules the right values, and lists the evaporator, is only tested.
+the current design and the weather, and it's proved that none of the seven inputs changes either.
+It's also proved that a kept design takes the current weather, pressure and prices, that a swap
+loses nothing, and that no input is listed as differing unless it does, and none that's kept is
+missed. That the page passes these rules the right values, and lists the evaporator, is only tested.
 
 The proofs rely on the saturation curve rising, and on its getting steeper above freezing. The build
 makes a table of that curve, and stops if any entry is out of shape.
