@@ -112,16 +112,22 @@ These must always hold:
 ## The rules, and what's proved
 
 The proofs are about that model, for every design and weather that can be entered.
-rules/setting.stet says what the equipment can do, apart from the code that searches.
+rules/setting.stet says what the equipment can do, apart from the code that searches. All the rules
+below share two gaps:
+
+- **Settings go in steps.** The supply air and the coil move by 0.1 °C, and while the chiller runs,
+  the dampers move by 0.1%. A "setting" below is one on those steps. So at the very edge of a zone,
+  the page can run the chiller where a real damper could just avoid it.
+- **The proofs cover the calculations, and not the page around them.** It's only tested that each
+  calculation is handed the right inputs, that the bill is handed the year's hours in order, and
+  that the right numbers and sentences are printed.
 
 **Every weather gets exactly one mode, or is marked unreachable.** It's proved that every weather
 gets an answer, that just one mode describes the setting that's chosen, and that the setting meets
 the limits within the chiller's capacity. It's also proved that weather is unreachable only if no
-setting would do, where the dampers move in steps of 0.1% while the chiller runs, and the coil in
-steps of 0.1 °C.
+setting would do.
 
-**The reason that's given for unreachable weather is true.** Each of these is proved. That the page
-prints the right sentence for each is tested.
+**The reason that's given for unreachable weather is true.** Each of these is proved.
 
 | Reason | What's proved |
 |-|-|
@@ -133,9 +139,9 @@ prints the right sentence for each is tested.
 | The chiller is too small | The load that's named is over its capacity, would be enough, and is the least that would. |
 
 **The advice works.** For air that's too cold or too humid, and for limits that conflict, the page
-suggests what to change. It tries each change first, with the dials turned as far as they go, and
-it's proved that each one that's suggested then has a setting within the limits and the capacity.
-That the page prints them is tested.
+suggests what to change. It's proved that the change, taken as far as the inputs go, makes the
+weather reachable. A smaller change may not. That the advice names the inputs that were tried is
+only tested.
 
 **The chart shows each weather in its own mode.** The chart is drawn in 350 rows. Along the middle
 of each, it's proved that every tenth of a degree under the saturation curve is in the zone of the
@@ -154,79 +160,84 @@ on, these are proved, to the nearest 0.1 °C and 0.001 g/kg:
   the dampers' shares of outside and return air.
 - The evaporator and the coil each take in what the stage before let out. The evaporator keeps the
   air's heat, the coil adds neither warmth nor water, and the last stage is within the limits.
-- No stage inside the air handler has to be clipped to saturation. Water is added only by the
-  evaporator, and leaves only at the intake or the coil.
+- No fog forms inside the air handler. Water is added only by the evaporator, and leaves only at the
+  intake or the coil.
 
 **Chilling is chosen only when mixing and evaporation can't meet the limits.** It's proved that the
-chiller is off whenever any supply air, at a whole tenth of a degree, and any blend of the dampers
-would do without it. When it's on, no other setting, in steps of 0.1%, would give it less to do.
+chiller is off whenever some setting would do without it. When it's on, no other setting would give
+it less to do.
 
 **A narrow range of humidity never hides a mix that would do.** Real dampers can stop between two
-tenths of a degree. It's proved that if mixing can reach both, both are within the limits on
-temperature, and the air meets the other limits anywhere between them, then the page uses no chiller
-and no water. That leaves out the last part of a tenth before the outside damper gets to its
-minimum, which isn't tried however wide the limits are. The limits' type keeps the two humidities a
-point apart, and it's proved that one pushes the other no further than that. How a link is widened,
-and what the sliders pass on, is only tested.
+tenths of a degree. It's proved that if air would meet the limits there, and mixing can reach the
+tenth on each side, then the page uses no chiller and no water. That leaves out the last part of a
+tenth before the outside damper gets to its minimum, however wide the limits are. It's also proved
+that the two limits on humidity stay a point apart, and that one pushes the other no further than
+that. How a link is widened is only tested.
 
 **A better plant never gets a worse answer.** It's proved that a colder coil, a larger chiller, an
 evaporator, a lower minimum of outside air or wider limits never make weather unreachable, and never
-add to the load.
+add to the chiller's load. It isn't proved that they take no more water, or cost no more.
 
 **No water is used where mixing alone would do.** That's proved, and so is that the supply is then
 the coolest that would work.
 
-**The figures are those of the stages.** It's proved that the liters evaporated and condensed are
-the stages' change in moisture times the flow of air, and that the chiller's load is the coil's drop
-in enthalpy times that flow, to within how the stages are rounded. The load is shown rounded up to a
-kilowatt, but its share of the heat and the year's chilling come from a figure that's proved to the
-watt. The damper's position and the liters of fog are proved too. Each hour of the year is proved to
-have the figures that its weather would be shown with. The year's hours, water, chilling and peak
-are proved to come from those, in all and for each mode.
+**The figures are those of the stages.** These are proved, to within how the stages are rounded:
 
-**The chiller's load is near what ASHRAE's formula gives** for the same mixed air, supply and flow
-of air. With the usual inputs, which have 1,000 kW of servers, it's proved for every weather to be
-at most 30 kW under and 101 kW over. Where the page says that the chillers can stay off, ASHRAE's
-formula leaves at most 8 kW. A survey finds 13 kW under to 96 kW over, with the most in dry air at
-60 °C. For any design whose mixed air has up to 28 g/kg, the error is proved to be within 3.4% of
-the cooling plus 3.4% of the heat in the water that evaporates or condenses, besides rounding. These
-bounds are for the setting that the page chose. ASHRAE's formula might choose a neighboring mode
-near a zone's edge. With the usual inputs, a survey finds that the chillers come on up to 1.1 °C
-sooner than by ASHRAE's formula, and never later. Nothing is proved about that, or about what the
-formula would do to the water use.
+- The liters evaporated and condensed are the stages' change in moisture times the flow of air. The
+  damper's position and the liters of fog are right too.
+- The chiller's load is the coil's drop in enthalpy times that flow. It's shown rounded up to a
+  kilowatt, but its share of the heat and the year's chilling come from a figure in watts.
+- Each hour of the year has the figures that its weather would be shown with. The year's hours,
+  water, chilling and peak come from those, in all and for each mode. An unreachable hour adds no
+  water or chilling to them.
+
+**With the usual inputs, the chiller's load is near what ASHRAE's formula gives** for the same mixed
+air, supply and flow of air. Those inputs have 1,000 kW of servers.
+
+- In every weather, the load is proved to be at most 30 kW under and 101 kW over. Where the page
+  says that the chillers can stay off, it's at most 8 kW under. A survey finds 13 kW under to 96 kW
+  over, with the most in dry air at 60 °C.
+- For other inputs, the proved bound can be larger than the load itself. It's 3.4% of all the air's
+  cooling, by the evaporator as well as the coil, plus 3.4% of the heat in the water that evaporates
+  or condenses, besides rounding. In the example under Limits, that's about 600 kW on a load of 678.
+  Nothing is proved for mixed air above 28 g/kg.
+- Nothing is proved about the mode or the water use that the formula would give. With the usual
+  inputs, a survey finds that the chillers come on up to 1.1 °C sooner than by the formula, and
+  never later.
 
 **Costs are only ever compared over the same hours.** It's proved that every column of the bill adds
-up just the hours that both designs can price, and that there's no bill just when there are none.
-An hour can be priced unless it's unreachable for a reason other than the chiller's size. Where the
-page shows figures for its weather, it's priced from those. The COP is proved to follow its line.
-The formulas that turn an hour into electricity, water bought and money, the sealed room, and the
-saving are only tested.
+up just the hours that both designs can price, and that there's a bill whenever there's such an
+hour. An hour can be priced unless it's unreachable for a reason other than the chiller's size. It's
+also proved that a reachable hour is priced from the load, water and airflow of its weather, and
+that the COP follows its line. The formulas for electricity, water bought, money, the sealed room
+and the saving are only tested.
 
-**Demand is charged on each month's peak.** It's proved that every priced hour falls in its month of
-the calendar, that no such hour draws more than its month's peak, and that a peak is either 0 or the
-draw of one of that month's hours. In every column, "Peak demand" is proved to be the highest of its
+**Demand is charged on each month's peak.** It's proved that a month's peak is the highest draw of
+its priced hours, or 0 if they draw nothing. An hour that's left out of the bill sets no peak, so
+the real one can be far higher. In every column, "Peak demand" is proved to be the highest of its
 twelve peaks, the charge to come from their sum, and the total to include the charge. The formulas
 for an hour's draw and for the charge, and the lengths of the months, are only tested.
 
 **The demand price changes only the demand charge, the totals and the savings.** It's proved that it
-changes neither the hours that are priced nor any other line of any column, and that a price of 0
-makes the charge 0 for any finite peaks. That the totals and savings are then just those of the
-electricity and water is only tested.
+changes neither the hours that are priced nor the electricity, water or peak of any column, and that
+a price of 0 makes the charge 0. That the totals and savings are then just those of the electricity
+and water is only tested.
 
 **A chiller's capacity never changes a cost.** It's proved that every hour gives the bill the same
 load, airflow and water, whatever capacity is entered. The bill is given nothing else of the plant
 but the servers' heat.
 
-**The chiller needed is just enough.** It's proved, for any year and any capacity that can be
-entered, that some hour is unreachable for want of capacity just when that's less than the chiller
-needed, and that the capacity doesn't change what's needed. The button, and the counts of hours by
+**The chiller needed is just enough.** It's proved that with that capacity or more, the chiller is
+never too small in the year, and that with any less, it's too small for some hour. The capacity
+that's entered doesn't change what's needed. Hours that are unreachable for another reason don't
+count, so mending those can take a much larger chiller. The button, and the counts of hours by
 reason, are only tested.
 
 **The bill's inputs and the kept design never change how the plant runs.** The plant is given only
-the current design and the weather, and it's proved that none of the seven inputs changes either.
-It's also proved that a kept design takes the current weather, pressure and prices, that a swap
-loses nothing, and that no input is listed as differing unless it does, and none that's kept is
-missed. That the page passes these rules the right values, and lists the evaporator, is only tested.
+the current design and the weather, and it's proved that none of the bill's seven inputs changes
+either. It's also proved that a kept design takes the current weather, pressure and prices, that a
+swap loses nothing, and that the inputs listed as differing are just those that do. Listing the
+evaporator among them is only tested.
 
 The proofs rely on the saturation curve rising, and on its getting steeper above freezing. The build
 makes a table of that curve, and stops if any entry is out of shape.
