@@ -68,3 +68,65 @@ These follow README.md, or it's silent on them, but they could hurt a user.
   to `demand_price.15` gives a total of 92,145 in place of 122,053.
 - **Linear enthalpy can double the load,** as you've also accepted. README.md's example, with a rise
   of 3 °C, does show 678 kW.
+
+## 9 January 2027, second review, of e24821d
+
+This one looked where the first didn't, and found three more bugs. The code hasn't changed, so the
+first review's four still stand. For the inputs that the page took, no wrong mode or load turned up,
+except from a wet bulb below freezing.
+
+### What was tried
+
+All of it was on the released build, in Chromium. Touch was emulated, with no real phone to hand.
+
+- Swipes and pinches on the chart, the calendar and the sliders. Mouse drags on the chart at 15
+  widths, from 320 to 1,920 px, during which it never jumped. Dark mode, and thin air.
+- The stage table for 500 generated links, and 17 given wet bulbs, against ASHRAE's formulas, written
+  from memory. Every supply read within its limits, and every stage was on the plot.
+- 60 random sessions of 30 actions, with typing, drags, arrow keys, units, Undo, Keep, Swap, and good
+  and bad files. Each ended with the same figures, chart and calendar as a fresh load of its link.
+- All six guidelines in all six climates, and 160 pairs of designs with one limit widened. Over the
+  same hours, wider limits often took more water, but never cost over 0.6% more.
+- EPW files that were empty, cut short, two years joined, without a pressure, or with a long name in
+  Chinese, and one file after another.
+
+### Bugs, worst first
+
+**1. Scrolling past a slider by touch changes a limit.** At 390 by 800, with the usual inputs, put a
+finger on the dew point's slider, 85% of the way along, and swipe straight up. The page should only
+scroll, as it does from the calendar. It scrolls, but the highest dew point also goes from 15 to
+23 °C. "Chillers off" goes from 87.1% of the year to 96.5%, and the total from 91,843 to 79,430,
+with no message and no Undo. All three sliders do it, and each spans the screen on the way to the
+bill. A bare slider in this Chromium does the same.
+
+**2. A wet bulb below freezing gives too little moisture, and can give the wrong mode.** Choose
+"ASHRAE recommended, 2015", turn the evaporator off, and enter 3.5 °C with a wet bulb of −1 °C.
+README.md and the page say that humidity below freezing is over ice, as ASHRAE takes it. That gives
+1.87 g/kg, and entering that gets "Chillers off. Mixing." The page finds 1.63 g/kg, and says
+"Unreachable. The air is too dry for the limits". At 2 °C and a wet bulb of −3 °C, it gives 20.4%
+for 26.6%. At 0 °C and −5.8 °C, it says "No air this warm has so low a wet bulb", though air at 6.6%
+has. The six wet bulbs that were tried from 0 °C up were within 0.1 g/kg.
+
+**3. A humidity that's typed is ignored if its field already shows that number.** Enter 20 °C and
+50%, so that the dew point reads 9.3. Type 9.3 over it and press Enter, and then enter 30 °C. The dew
+point was given last, so it should stay put, as any other number would. That's "Chillers off", with
+evaporation. The dot stays on the relative humidity, the dew point goes to 18.4 °C, and the page says
+"Chillers on", at 881 kW.
+
+### For the owner to decide
+
+- **On a phone, the chart takes every swipe and pinch as new weather.** It fills a third of the first
+  screen, above the inputs. With 31 °C and a wet bulb of 19 °C, a swipe up from it scrolled nothing,
+  and left 35.7 °C, 27.54 g/kg and "Unreachable". A pinch doesn't zoom, and moves the weather too.
+  README.md says only that a click does this, with no Undo.
+- **The ASHRAE classes aren't lowered for altitude, and nothing says so.** From memory, class A1
+  loses 1 °C for each 300 m above 900 m. At 83.4 kPa, or about 1,600 m, that's 29.6 °C, but the page
+  still enters 32. So 31 °C at 20% is "within the limits just as it is", where it would take 168 L/h.
+- **A file's pressure stays on for the made-up climates.** Open a file at 83,400 Pa, and choose Humid
+  tropics. The design costs 26,107 more than chillers alone, against 16,490 at sea level. Only the
+  pressure's field shows why.
+- **A link with a damaged climate opens with no warning,** unlike one with damaged inputs.
+  `climate=hot_deser` gives Four seasons. If each `&` has become `&amp;`, as in some mail, the inputs
+  are silently the usual ones too. Either way, the address is then rewritten.
+- **The released site runs only at the top of a web server.** Opened as a file, it says so, but in a
+  subfolder it's blank. SPEC.md asks for no server, and README.md mentions neither case.
