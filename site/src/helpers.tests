@@ -21,6 +21,12 @@ pub fn humidity_limits(tab: BrowserTab) -> (Text, Text) {
   (tab.value("Lowest humidity"), tab.value("Highest humidity"))
 }
 
+// Scrolls until the target's top is `y` px down the window, or as near as the page allows.
+pub fn scroll_to(tab: BrowserTab, target: Str, y: F64) {
+  tab.point_at(css("html"), 4.0, 4.0 - tab.bounding_box(css("html")).y)
+  tab.scroll_by(css("html"), 0.0, tab.bounding_box(target).y - y)
+}
+
 pub fn is_inside(part: BoundingBox, whole: BoundingBox) -> Bool {
   whole.x <= part.x
     and part.x + part.width <= whole.x + whole.width
