@@ -1,10 +1,12 @@
-import test_tabs { BrowserTab, css, open_blank_tab }
+import random
+import test_tabs { BrowserTab, css, open_blank_tab, wait }
 import ../helpers { enter, humidity_limits, scroll_to, total_cost, verdict }
 
 with test_tabs
 
 // Points in these are in pixels, where those in an svg would be in its viewBox.
 const chart = css(".chart")
+const calendar = css(".calendar .hours")
 
 fn slider(name: Str) -> Text { css("[aria-label='Range of {name}']") }
 
@@ -97,4 +99,101 @@ test "a tap on the chart picks its weather, and a drag that starts sideways may 
 fn is_near(tab: BrowserTab, celsius: F64, grams: F64) -> Bool {
   (tab.value("Temperature").to_float() else -99.0).is_near(celsius, 0.21)
     and (tab.value("Moisture").to_float() else -99.0).is_near(grams, 0.13)
+}
+
+// Whatever a finger can change. A new one belongs here.
+const surfaces: List<Text> = [
+  chart,
+  calendar,
+  slider("temperature"),
+  slider("dew point"),
+  slider("humidity"),
+]
+
+// The address has every input.
+fn inputs(tab: BrowserTab) -> Text {
+  wait(400ms)
+  tab.address()
+}
+
+test "from anywhere on any surface, a steep swipe only scrolls and a pinch only zooms" {
+  set_time_limit(120s)
+  tab = open_phone()
+  before = inputs(tab)
+  surface = each(surfaces)
+  area = tab.bounding_box(surface)
+  var rng = random.new(1)
+  for _ in 0..4 {
+    (x, y) =
+      (2.0 + rng.float() * (area.width - 4.0), 2.0 + rng.float() * min(area.height - 4.0, 230.0))
+
+    // Nothing changes even while a finger rests there.
+    tab.finger_down(surface, x, y)
+    expect inputs(tab) == before
+    tab.cancel_touch()
+
+    for down in [-90.0, 90.0] {
+      expect swipe(
+        tab,
+        surface,
+        (x, y),
+        ((rng.float() * 140.0 - 70.0).clamp(-x, area.width - x), down),
+      ) * down < 0.0
+      expect inputs(tab) == before
+    }
+
+    expect pinch(tab, surface, x, y)
+    expect inputs(tab) == before
+  }
+}
+
+test "a pinch changes no input though its first finger slid, wherever its second lands" {
+  set_time_limit(120s)
+  tab = open_phone()
+  before = inputs(tab)
+  surface = each(surfaces)
+  for (second, x) in [(surface, 280.0), (css("html"), 4.0)] {
+    tab.finger_down(surface, 150.0, 12.0)
+    tab.finger_move(surface, 110.0, 12.0)
+    expect inputs(tab) != before
+    y = tab.bounding_box(surface).y - tab.bounding_box(second).y + 12.0
+    tab.finger_down(second, x, y, finger: 2)
+    tab.finger_move(surface, 60.0, 12.0)
+    tab.finger_up(finger: 2)
+    tab.finger_move(surface, 30.0, 12.0)
+    tab.finger_up()
+    expect inputs(tab) == before
+  }
+}
+
+test "on any surface, a finger's tap or sideways drag enters what the mouse's does" {
+  set_time_limit(120s)
+  tab = open_phone()
+  usual = inputs(tab)
+  surface = each(surfaces)
+  for (from, to) in [(100.0, 100.0), (300.0, 300.0), (100.0, 40.0), (300.0, 250.0)] {
+    tab.point_at(surface, from, 12.0)
+    tab.pointer_down()
+    tab.point_at(surface, to, 12.0)
+    tab.pointer_up()
+    by_mouse = inputs(tab)
+    scroll_to(tab, surface, 400.0)
+    tab.click("Reset")
+
+    tab.finger_down(surface, from, 12.0)
+    if to != from { tab.finger_move(surface, to, 12.0) }
+    tab.finger_up()
+    expect inputs(tab) == by_mouse and by_mouse != usual
+    tab.click("Reset")
+  }
+}
+
+test "turning the wheel changes no input, even over the one that has the focus" {
+  tab = open_phone()
+  before = inputs(tab)
+  for target in ["Server heat", "Guideline", "Slide the highest humidity", css(".chart > svg")] {
+    tab.focus(target)
+    tab.scroll_by(target, 0.0, 100.0)
+    expect inputs(tab) == before
+  }
 }
