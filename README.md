@@ -19,6 +19,9 @@ only been tried in Chromium.
   95%. They stay at least one point apart, so one that comes closer pushes the other along. The two
   temperatures may be equal, and so may the two dew points. A screen reader gets the same number and
   unit from a slider as from its field.
+- **On a touch screen,** a swipe that starts mostly up or down only scrolls, and a pinch only zooms.
+  A tap on a slider, the chart or the calendar works as a click does. So does a drag that starts
+  sideways, which may then go any way, and is taken back if a second finger lands.
 - **Try a whole year.** Open your site's EPW weather file, or pick one of six made-up climates, to
   get hours, water and chilling by mode. Pick any hour of the calendar to see it on the chart.
   A file sets the air pressure to its mean, and the year warns you while it's at any other.

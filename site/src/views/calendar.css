@@ -5,7 +5,7 @@
 .months span { flex-basis: 0; min-width: 0; text-align: center; }
 
 .hours { position: relative; }
-svg { display: block; width: 100%; height: 120px; border-radius: 6px; touch-action: pan-y; cursor: crosshair; }
+svg { display: block; width: 100%; height: 120px; border-radius: 6px; touch-action: pan-y pinch-zoom; cursor: crosshair; }
 svg:focus:not(:focus-visible) { outline: none; }
 path { fill: var(--zone); shape-rendering: crispEdges; }
 

@@ -5,17 +5,27 @@ import ../state
 import ../year/calendar { Month, days_in_year, describe_hour, hours_in_year }
 import ../year/survey { HourResult }
 import ../year/year
+import ./finger { finger_drag, is_finger }
 
 // This is none unless a drag is under way.
 var weather_before_drag: Weather? = none
 
-fn start_drag(event: PointerEvent) {
+live finger = finger_drag(
+  on.start: start_drag(),
+  on.move: follow_pointer(value),
+  on.end: @weather_before_drag = none,
+  on.cancel: cancel_drag(),
+)
+
+fn press(event: PointerEvent) {
   if event.button != 0 { return }
-  @weather_before_drag = state.scenario.weather
+  if is_finger(event) { return @finger.land(event) }
+  start_drag()
   follow_pointer(event)
 }
 
-// A finger that lands here to scroll the page didn't mean to pick an hour.
+fn start_drag() { @weather_before_drag = state.scenario.weather }
+
 fn cancel_drag() {
   if @weather_before_drag.take() is some(weather) { state.set_weather(weather) }
 }
@@ -52,8 +62,8 @@ pub view Calendar() {
         tabindex="0"
         aria-label="Calendar of the year's hours"
         aria-description="The arrow keys move from hour to hour, and from day to day."
-        on.pointerdown={start_drag(event)}
-        on.pointermove={follow_pointer(event)}
+        on.pointerdown={press(event)}
+        on.pointermove={if not is_finger(event) { follow_pointer(event) }}
         on.pointerup={@weather_before_drag = none}
         on.pointercancel={cancel_drag()}
         on.keydown={step(event)}

@@ -1,5 +1,5 @@
 .chart { position: relative; margin: 0; container-type: inline-size; }
-svg { display: block; width: 100%; border-radius: 8px; user-select: none; touch-action: none; cursor: crosshair; }
+svg { display: block; width: 100%; border-radius: 8px; user-select: none; touch-action: pan-y pinch-zoom; cursor: crosshair; }
 svg.dragging { cursor: grabbing; }
 svg:focus:not(:focus-visible) { outline: none; }
 

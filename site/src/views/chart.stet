@@ -9,6 +9,7 @@ import ../rules/units { format_number }
 import ../rules/weather { Weather }
 import ../state
 import ../year/year
+import ./finger { finger_drag, is_finger }
 import ./legend { Legend }
 import ./route { Route }
 
@@ -22,10 +23,22 @@ live dotted_air = @dots.map(dot => dot.air)
 live frame = @drag?.frame else frame_for(state.plant, state.operation.outside, @dotted_air)
 live zones = map_zones(state.plant, @frame)
 
-fn start_drag(event: PointerEvent) {
+live finger = finger_drag(
+  on.start: start_drag(),
+  on.move: follow_pointer(value),
+  on.end: @drag = none,
+  on.cancel: cancel_drag(),
+)
+
+fn press(event: PointerEvent) {
   if event.button != 0 { return }
-  @drag = Drag { frame: @frame, weather_before: state.scenario.weather }
+  if is_finger(event) { return @finger.land(event) }
+  start_drag()
   follow_pointer(event)
+}
+
+fn start_drag() {
+  @drag = Drag { frame: @frame, weather_before: state.scenario.weather }
 }
 
 fn follow_pointer(event: PointerEvent) {
@@ -65,8 +78,8 @@ pub view Chart() {
       aria-label="Chart of temperature against moisture"
       aria-description="The arrow keys change the weather, and with Shift they go faster."
       class.dragging={@drag is not none}
-      on.pointerdown={start_drag(event)}
-      on.pointermove={follow_pointer(event)}
+      on.pointerdown={press(event)}
+      on.pointermove={if not is_finger(event) { follow_pointer(event) }}
       on.pointerup={@drag = none}
       on.pointercancel={cancel_drag()}
       on.keydown={nudge(event)}

@@ -259,7 +259,8 @@ test "a right click or an interrupted touch leaves the weather alone" {
   tab = open_wide()
   tab.right_click(css(".chart > svg"))
   expect tab.value("Temperature") == "6"
-  tab.finger_down(css(".chart > svg"), 600.0, 450.0)
+  tab.finger_down(css(".chart > svg"), 550.0, 450.0)
+  tab.finger_move(css(".chart > svg"), 600.0, 450.0)
   expect tab.value("Temperature") != "6"
   tab.cancel_touch()
   expect tab.value("Temperature") == "6" and tab.count(css(".dragging")) == 0

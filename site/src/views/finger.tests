@@ -188,6 +188,17 @@ test "on any surface, a finger's tap or sideways drag enters what the mouse's do
   }
 }
 
+test "a swipe from a thumb that the mouse is resting on changes no input" {
+  tab = open_phone()
+  before = inputs(tab)
+  scroll_to(tab, slider("humidity"), 400.0)
+  tab.point_at(slider("humidity"), 12.0, 12.0)
+  tab.finger_down(slider("humidity"), 12.0, 12.0)
+  tab.finger_move(slider("humidity"), 12.0, -100.0)
+  tab.finger_up()
+  expect inputs(tab) == before
+}
+
 test "turning the wheel changes no input, even over the one that has the focus" {
   tab = open_phone()
   before = inputs(tab)

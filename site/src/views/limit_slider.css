@@ -10,9 +10,14 @@
 }
 
 /* Each input is cut off halfway to the other's thumb, so a press on the track moves the nearer one. */
-input { grid-area: 1 / 1; box-sizing: border-box; width: 100%; height: 24px; margin: 0; padding: 0; appearance: none; background: none; outline: none; cursor: pointer; }
+input { grid-area: 1 / 1; box-sizing: border-box; width: 100%; height: 24px; margin: 0; padding: 0; appearance: none; background: none; outline: none; cursor: pointer; touch-action: pan-y pinch-zoom; }
 input:first-child { padding-right: var(--thumb); clip-path: inset(0 calc(100% - var(--middle)) 0 -4px); }
 input:last-child { padding-left: var(--thumb); clip-path: inset(0 -4px 0 var(--middle)); }
+
+/* A finger goes through the browser's own track and thumb, which would keep it from zooming. The
+   mouse needs the thumb, or a press on its edge would move it. */
+input::-webkit-slider-container { pointer-events: none; }
+input.under-mouse::-webkit-slider-thumb { pointer-events: auto; }
 
 input::-webkit-slider-runnable-track { height: auto; background: none; }
 input::-moz-range-track { background: none; }

@@ -193,7 +193,8 @@ test "the year is plotted on the chart, whose scale grows to hold it" {
 
 test "a touch that's interrupted picks nothing" {
   tab = open_tab("/")
-  tab.finger_down(css(".calendar svg"), 195.5, 15.5)
+  tab.finger_down(css(".calendar svg"), 175.5, 15.5)
+  tab.finger_move(css(".calendar svg"), 195.5, 15.5)
   expect tab.count(css(".picked")) == 1
   tab.cancel_touch()
   expect tab.count(css(".picked")) == 0 and tab.value("Temperature") == "6"
