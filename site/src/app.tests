@@ -69,6 +69,36 @@ test "a wet bulb that no air could have is pointed out" {
   expect tab.value("Dew point") == ""
 }
 
+fn enter_wet_bulb(tab: BrowserTab, temperature: Str, wet_bulb: Str) {
+  enter(tab, "Temperature", temperature)
+  enter(tab, "Wet bulb", wet_bulb)
+}
+
+test "cold wet bulbs give the handbook's moisture, down to that of dry air" {
+  tab = open_tab("/")
+  enter_wet_bulb(tab, "2", "-3")
+  expect tab.value("Moisture") == "1.16" and tab.value("Relative humidity") == "26.6"
+  enter_wet_bulb(tab, "-10", "-11")
+  expect tab.value("Moisture") == "1.11"
+  enter_wet_bulb(tab, "-10", "-10")
+  expect tab.value("Relative humidity") == "100"
+  enter_wet_bulb(tab, "0", "-5.8")
+  expect tab.value("Moisture") == "0.25" and tab.count(css(".note")) == 0
+  enter_wet_bulb(tab, "0", "-7")
+  expect tab.value("Moisture") == "0"
+  expect tab.is_visible("No air this warm has so low a wet bulb, so it's taken as perfectly dry.")
+}
+
+test "air with a wet bulb on each side of freezing shows the warmer" {
+  tab = open_tab("/")
+  enter_wet_bulb(tab, "5", "0")
+  expect tab.value("Moisture") == "1.72"
+  enter_wet_bulb(tab, "5", "-0.1")
+  expect tab.value("Moisture") == "1.92"
+  enter(tab, "Moisture", "1.920")
+  expect tab.value("Wet bulb") == "0.3"
+}
+
 test "a number that's out of range, or missing, is turned down" {
   tab = open_tab("/")
   before = figures(tab)

@@ -1,5 +1,5 @@
 import test_tabs { BrowserTab, css, open_tab }
-import ../helpers { enter, set_weather }
+import ../helpers { enter, set_weather, verdict }
 
 with test_tabs
 
@@ -27,4 +27,18 @@ test "unreachable fog has one row, which is saturated and shows what condenses" 
   expect rows(tab) == [
     "Outside air | 20.0 °C | 100.0% | 20.0 °C | 20.0 °C | 14.70 g/kg | 57.2 kJ/kg | 1.31 g/kg condenses",
   ]
+}
+
+test "a wet bulb below freezing is over ice, whether it's given or worked out" {
+  tab = open_tab("/")
+  tab.type("Guideline", "ASHRAE recommended, 2015")
+  tab.click("Evaporator")
+  enter(tab, "Temperature", "3.5")
+  enter(tab, "Wet bulb", "-1")
+  expect tab.value("Moisture") == "1.87" and verdict(tab) == "Chillers off: Mixing."
+  enter(tab, "Air pressure", "83.4")
+  expect tab.value("Moisture") == "2.62"
+  enter(tab, "Air pressure", "101.325")
+  enter(tab, "Moisture", "1.87")
+  expect tab.value("Wet bulb") == "-1" and rows(tab)[0].split_text(" | ").list()[4] == "−1.0 °C"
 }
