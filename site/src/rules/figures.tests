@@ -46,3 +46,12 @@ test "from 40 °C to 27 °C is 62% of the way to a wet bulb of 19 °C" {
     humidity: :relative(500),
   })) is none
 }
+
+// Water would cool this air to -1.3 °C, though its wet bulb over ice is lower.
+test "the evaporator is rated against water, even in the cold" {
+  var design = Design {}
+  design.limits.set_temperatures(50, 50)
+  design.limits.set_dew_points(-200, 150)
+  weather = Weather { temperature: 70, humidity: :moisture(0) }
+  expect evaporator_effectiveness(operate(Plant(design), weather)) == 24
+}
