@@ -76,6 +76,10 @@ SPEC.md leaves these open, so they were decided here.
 - Saturation follows ASHRAE's equations, over ice below freezing. Enthalpy is linear, at 1.025 kJ/kg
   for a degree and 2.5 kJ for a gram of water. From −10 to 45 °C and up to 25 g/kg, that's within
   1.3 kJ/kg of ASHRAE's formula. The next section says what that does to the chiller's load.
+- A wet bulb below 0 °C is over ice, by ASHRAE's formula. Some air then has two wet bulbs, one on
+  each side of freezing, and the page works out the warmer. At 5 °C, a wet bulb of −0.1 °C gives
+  1.92 g/kg, and that moisture reads as 0.3 °C. The evaporator uses liquid water, so its
+  effectiveness and the chart's dotted lines go by the wet bulb over water.
 - Air is counted in steps of 0.1 °C and 0.001 g/kg. The ASHRAE envelopes and the handbook's values
   in the tests were written from memory, so check the limits against your own copy.
 

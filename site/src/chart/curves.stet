@@ -34,7 +34,8 @@ pub fn unsaturated_area(frame: Frame, pressure: Pressure) -> List<Air> {
   ]
 }
 
-// Evaporation moves air along these lines. There's one for every five degrees of wet bulb.
+// Evaporation moves air along these lines. There's one for every five degrees of wet bulb over
+// water.
 pub fn wet_bulb_lines(frame: Frame, pressure: Pressure) -> List<(Air, Air)> {
   var lines = List<(Air, Air)>()
   for wet_bulb in frame.coldest..frame.hottest by 50 {

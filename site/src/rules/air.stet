@@ -71,9 +71,41 @@ pub fn Air.dew_point(self, pressure: Pressure) -> Temperature? {
   nearest_temperature(@moisture, temperature => saturation(temperature, pressure))
 }
 
-// The temperature that evaporation would cool this air to, if it went on until saturation.
-pub fn Air.wet_bulb(self, pressure: Pressure) -> Temperature {
+// The temperature that evaporating water would cool this air to, if it went on until saturation.
+pub fn Air.wet_bulb_over_water(self, pressure: Pressure) -> Temperature {
   nearest_temperature(@enthalpy(), temperature => saturated(temperature, pressure).enthalpy())
+}
+
+// Below freezing it's over ice. Some air has one on each side of freezing, and this is the warmer.
+pub fn Air.wet_bulb(self, pressure: Pressure) -> Temperature {
+  over_water = @wet_bulb_over_water(pressure)
+  if over_water >= 0 { return over_water }
+  nearest_temperature(@moisture, wet_bulb => moisture_over_ice(@temperature, wet_bulb, pressure))
+}
+
+// A wet bulb that's lower than even dry air's counts as dry air.
+pub fn moisture_at_wet_bulb(
+  temperature: Temperature,
+  wet_bulb: Temperature,
+  pressure: Pressure,
+) -> Moisture {
+  water = if wet_bulb < 0 {
+    moisture_over_ice(temperature, wet_bulb, pressure)
+  } else {
+    saturated(wet_bulb, pressure).enthalpy() - heat_per_tenth_degree * temperature
+  }
+
+  water.clamp(0, max_moisture)
+}
+
+// ASHRAE's formula, which in °C and kg/kg is
+// ((2830 - 0.24b)S - 1.006(t - b)) / (2830 + 1.86t - 2.1b). It's negative if no air is so dry.
+fn moisture_over_ice(temperature: Temperature, wet_bulb: Temperature, pressure: Pressure) -> Int {
+  rounded_quotient(
+    (2_830_000 - 24 * wet_bulb) * saturation(wet_bulb, pressure)
+      - 100_600_000 * (temperature - wet_bulb),
+    2_830_000 + 186 * temperature - 210 * wet_bulb,
+  )
 }
 
 // In cubic meters for each kilogram of dry air.

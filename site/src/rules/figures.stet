@@ -74,7 +74,7 @@ fn liters_an_hour(milligrams: Int, setting: Setting, design: Design) -> F64 {
 pub fn evaporator_effectiveness(operation: Operation) -> Int? {
   treatment = try operation.treatment
   (before, after) = (treatment.mixed, try treatment.wetted)
-  depression = before.air.temperature - before.air.wet_bulb(before.pressure)
+  depression = before.air.temperature - before.air.wet_bulb_over_water(before.pressure)
   if depression <= 0 { return none }
   rounded_quotient(100 * (before.air.temperature - after.air.temperature), depression)
 }

@@ -1,7 +1,7 @@
 // The weather as someone gives it.
 import ./air {
-  Air, Moisture, Pressure, RelativeHumidity, Temperature, heat_per_tenth_degree, max_moisture,
-  moisture_at, saturated, saturation,
+  Air, Moisture, Pressure, RelativeHumidity, Temperature, moisture_at, moisture_at_wet_bulb,
+  saturation,
 }
 import ./stage { Stage }
 
@@ -22,11 +22,7 @@ pub fn Weather.water(self, pressure: Pressure) -> Moisture {
     :relative(humidity) => moisture_at(@temperature, humidity, pressure)
     :dew_point(dew_point) => saturation(dew_point, pressure)
     :moisture(moisture) => moisture
-    :wet_bulb(wet_bulb) => {
-      // A wet bulb that's lower than even dry air's counts as dry air.
-      water = saturated(wet_bulb, pressure).enthalpy() - heat_per_tenth_degree * @temperature
-      water.clamp(0, max_moisture)
-    }
+    :wet_bulb(wet_bulb) => moisture_at_wet_bulb(@temperature, wet_bulb, pressure)
   }
 }
 

@@ -1,5 +1,3 @@
-import ./air { saturation }
-
 // ASHRAE's moisture for a wet bulb over ice, in milligrams. It's negative if no air is so dry.
 fn over_ice(temperature: Temperature, wet_bulb: Temperature, pressure: Pressure) -> F64 {
   (t, b) = (F64(temperature) / 10.0, F64(wet_bulb) / 10.0)
