@@ -1,5 +1,6 @@
-import test_tabs { BrowserTab, css, open_tab }
+import test_tabs { BrowserTab, css, open_tab, role, wait }
 import ../helpers { enter, figures, verdict }
+import ../rules/units { System }
 
 with test_tabs
 
@@ -30,4 +31,63 @@ test "passing through the humidity fields without typing changes nothing" {
   expect tab.is_focused("Air pressure") and held(tab) == "Relative humidity"
   enter(tab, "Temperature", "30")
   expect tab.value("Relative humidity") == "50" and figures(tab)[4] == "881 kW"
+}
+
+// The address has every input, just as it's kept.
+fn inputs(tab: BrowserTab) -> Text {
+  wait(400ms)
+  tab.address()
+}
+
+fn finish_entry(tab: BrowserTab, how: Str) {
+  if how == "click" { tab.click(css("h1")) } else { tab.press(how) }
+}
+
+const ways_to_finish: List<Text> = ["enter", "shift+enter", "tab", "click"]
+
+test "in any humidity field, typing what it shows does what typing that number anew does" {
+  set_time_limit(120s)
+  system = each(System.all)
+  tab = open_tab("/?units={system.name}&inputs=temperature.213~dew_point.77")
+  for how in ways_to_finish {
+    for dial in Dial.all.filter(dial => dial.measures_humidity()) {
+      shown = tab.value(dial.label)
+      tab.type(dial.label, shown)
+      expect held(tab) != dial.label
+      finish_entry(tab, how)
+      expect held(tab) == dial.label and tab.value(dial.label) == shown
+
+      retyped = inputs(tab)
+      enter(tab, dial.label, "50")
+      enter(tab, dial.label, shown)
+      expect inputs(tab) == retyped
+    }
+  }
+}
+
+// In US units, a field can show too few places for the number that's kept, as the pressure's does.
+test "in any other field, typing what it shows changes no input, however it's spelled" {
+  set_time_limit(120s)
+  system = each(System.all)
+  tab = open_tab("/?units={system.name}&inputs=temperature.213~fan_power.53~water_price.4567")
+  before = inputs(tab)
+  for at, dial in Dial.all.filter(dial => not dial.measures_humidity()) {
+    label = dial.label_in(system)
+    shown = tab.value(label)
+    for text in [shown, if shown.has('.') { "{shown}0" } else { "{shown}.0" }] {
+      tab.type(label, text)
+      finish_entry(tab, ways_to_finish[at % ways_to_finish.size])
+      expect inputs(tab) == before and tab.count(role(:alert)) == 0
+    }
+  }
+}
+
+test "a number is entered once, and doesn't come back over weather that's picked after it" {
+  tab = open_mild()
+  tab.type("Dew point", "9.3")
+  if each(true, false) { tab.press("enter") }
+  tab.click(each(css(".chart > svg"), css("figcaption button", text: "Evaporation")))
+  tab.focus("Dew point")
+  tab.press("tab")
+  expect held(tab) == "Moisture" and tab.value("Temperature") != "20"
 }
