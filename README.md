@@ -15,6 +15,9 @@ only been tried in Chromium.
 - **Enter the weather,** or drag it on the chart, along with the servers' heat, the supply limits
   and the equipment. The page gives the damper positions, the water use and the chiller's load, and
   plots each stage of the air. The chart's colors show the mode that every other weather would need.
+- **A typed number is entered** by Enter, or by leaving its field. A humidity then takes the dot,
+  and stays put as the temperature changes, even if its field already showed that number. In any
+  other field, typing the number that's shown changes nothing.
 - **Set the limits** by typing or sliding. The lowest humidity takes 0 to 94%, and the highest 1 to
   95%. They stay at least one point apart, so one that comes closer pushes the other along. The two
   temperatures may be equal, and so may the two dew points. A screen reader gets the same number and

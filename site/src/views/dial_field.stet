@@ -6,26 +6,44 @@ import ../state
 pub view DialField(dial: Dial, label: Str = "") {
   var is_refused = false
 
+  // Whether something has been typed that's yet to be entered.
+  var is_typed = false
+
   live name = dial.label_in(state.system)
   live unit = state.unit(dial.quantity)
   live shown = state.scenario.reading(dial).map(stored => @unit.shortest(stored))
   live is_held = state.scenario.given_humidity().0 == dial
 
-  task forget_refusal {
+  task forget_entry {
     restart on @shown
 
-    @is_refused = false
+    (@is_refused, @is_typed) = (false, false)
   }
 
   fn enter(typed: F64?) {
-    @is_refused = not (typed is some(number) and state.turn(dial, @unit.to_stored(number)))
+    @is_typed = false
+    @is_refused = not (typed is some(number) and take_number(number))
+  }
+
+  // What's shown may be rounded, so typing it again mustn't move what's kept. But a humidity has
+  // to take the dot.
+  fn take_number(number: F64) -> Bool {
+    if number == @shown and not dial.measures_humidity() { return true }
+    state.turn(dial, @unit.to_stored(number))
+  }
+
+  // The browser reports no change if the field ends up as it was.
+  fn enter_if_retyped(text: Str) {
+    if @is_typed and text.to_float() is some(number) and number == @shown { enter(number) }
+    @is_typed = false
   }
 
   <label class="dial" class.held={@is_held}>
     <span>
       if label.is_empty() { {@name} } else { {label} }
     </span>
-    <div class="input">
+    // On the field itself, this handler would have the text replaced at each key.
+    <div class="input" on.input={@is_typed = true}>
       <input
         type="number"
         step="any"
@@ -33,6 +51,8 @@ pub view DialField(dial: Dial, label: Str = "") {
         aria-description={spoken_unit(@unit)}
         value={@shown}
         on.change={enter(value)}
+        on.keydown={if event.key == "Enter" { enter_if_retyped(value) }}
+        on.blur={enter_if_retyped(value)}
       />
       <span class="muted">{@unit.symbol}</span>
     </div>

@@ -82,6 +82,16 @@ test "in any other field, typing what it shows changes no input, however it's sp
   }
 }
 
+test "text that isn't a number never takes the dot, then or on passing through later" {
+  tab = open_mild()
+  tab.type("Dew point", each("", "-", "9e"))
+  tab.press(each("enter", "tab"))
+  tab.focus("Wet bulb")
+  tab.focus("Dew point")
+  tab.press("tab")
+  expect held(tab) == "Relative humidity" and tab.value("Dew point") == "9.3"
+}
+
 test "a number is entered once, and doesn't come back over weather that's picked after it" {
   tab = open_mild()
   tab.type("Dew point", "9.3")
