@@ -17,7 +17,8 @@ only been tried in Chromium.
   plots each stage of the air. The chart's colors show the mode that every other weather would need.
 - **A typed number is entered** by Enter, or by leaving its field. A humidity then takes the dot,
   and stays put as the temperature changes, even if its field already showed that number. In any
-  other field, typing the number that's shown changes nothing.
+  other field, typing the number that's shown changes nothing. A click on a button enters the number
+  and then works that button, even if the new figures have moved it.
 - **Set the limits** by typing or sliding. The lowest humidity takes 0 to 94%, and the highest 1 to
   95%. They stay at least one point apart, so one that comes closer pushes the other along. The two
   temperatures may be equal, and so may the two dew points. A screen reader gets the same number and
@@ -57,6 +58,8 @@ only been tried in Chromium.
   replaces the typed weather, with no Undo, and an Undo also takes back what was typed since. A link
   that's cut off inside a number is read as a smaller number, and one that's cut off between two
   inputs has the usual values for the rest. "Forget", and keeping a second design, have no Undo.
+- **The calendar can move as it's clicked.** If a click there enters a typed number that adds or
+  removes a line above it, the hour that's picked is the one that's then under the mouse.
 - **Inputs in US units are kept in metric steps.** A fan power is taken to the nearest 0.01 kW per
   m³/s, which is 0.005 W/cfm, and a water price to the nearest 0.001 per m³.
 

@@ -1,6 +1,8 @@
+import browser
 import ../rules/scenario { Dial }
 import ../rules/units { Unit }
 import ../state
+import ./click_keeper
 
 // A number field for one dial. A number that's out of range is turned down, with the reason.
 pub view DialField(dial: Dial, label: Str = "") {
@@ -18,6 +20,12 @@ pub view DialField(dial: Dial, label: Str = "") {
     restart on @shown
 
     (@is_refused, @is_typed) = (false, false)
+  }
+
+  task keep_next_click {
+    run while @is_typed
+
+    document.on_pointerdown(event => click_keeper.note_press(event), capture: true)
   }
 
   fn enter(typed: F64?) {
