@@ -101,3 +101,22 @@ test "a number is entered once, and doesn't come back over weather that's picked
   tab.press("tab")
   expect held(tab) == "Moisture" and tab.value("Temperature") != "20"
 }
+
+test "a refusal goes when it's put right, and at Reset" {
+  tab = open_tab("/")
+  for (label, refused, taken, message) in [
+    ("Demand price", "-1", "0", "Enter 0 to 100000 per kW a month."),
+    ("Server heat", "0", "1000", "Enter 1 to 500000 kW."),
+  ] {
+    enter(tab, label, refused)
+    expect tab.texts(role(:alert)) == [message]
+    enter(tab, label, taken)
+    expect tab.count(role(:alert)) == 0
+  }
+
+  enter(tab, "Demand price", "-1")
+  enter(tab, "Server heat", "2000")
+  expect tab.count(role(:alert)) == 1
+  tab.click("Reset")
+  expect tab.count(role(:alert)) == 0
+}
