@@ -120,3 +120,25 @@ test "a refusal goes when it's put right, and at Reset" {
   tab.click("Reset")
   expect tab.count(role(:alert)) == 0
 }
+
+test "in every field, a refusal goes at a valid entry there, and not at one elsewhere" {
+  set_time_limit(120s)
+  tab = open_tab("/")
+  for dial in Dial.all {
+    label = dial.label_in(:metric)
+    other = if dial == :heat { "Water price" } else { "Server heat" }
+    enter(tab, label, "-99")
+    enter(tab, other, tab.value(other))
+    expect tab.count(role(:alert)) == 1
+    enter(tab, label, tab.value(label))
+    expect tab.count(role(:alert)) == 0
+  }
+}
+
+test "Reset ends every field's refusal, even if there's nothing else to reset" {
+  tab = open_tab(each("/?inputs=heat.2000", "/"))
+  for dial in Dial.all { enter(tab, dial.label_in(:metric), "-99") }
+  expect tab.count(role(:alert)) == Dial.all.size
+  tab.click("Reset")
+  expect tab.count(role(:alert)) == 0 and tab.is_disabled("Reset")
+}
