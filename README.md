@@ -19,6 +19,8 @@ only been tried in Chromium.
   and stays put as the temperature changes, even if its field already showed that number. In any
   other field, typing the number that's shown changes nothing. A click on a button enters the number
   and then works that button, even if the new figures have moved it.
+- **A number that's out of range is refused.** The message goes at the next valid entry in that
+  field, when its number changes, or at Reset, which can be pressed for that alone.
 - **Set the limits** by typing or sliding. The lowest humidity takes 0 to 94%, and the highest 1 to
   95%. They stay at least one point apart, so one that comes closer pushes the other along. The two
   temperatures may be equal, and so may the two dew points. A screen reader gets the same number and

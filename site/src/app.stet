@@ -39,7 +39,7 @@ view Masthead() {
     <button
       class="ghost end"
       aria-label="Reset"
-      disabled={state.scenario == Scenario {}}
+      disabled={state.scenario == Scenario {} and state.refused.is_empty()}
       on.click={reset()}
     >
       <Icon name={icons.rotate_ccw}/><span class="wide-only">"Reset"</span>
@@ -61,7 +61,7 @@ action reset() {
   overlap if running
 
   before = copy state.scenario
-  state.set_scenario(Scenario {})
+  state.reset()
   if await toasts.show_with_button("The inputs are reset.", "Undo") { state.set_scenario(before) }
 }
 

@@ -13,6 +13,9 @@ pub var scenario = Scenario {}
 pub var kept: Kept? = none
 pub var system = System.metric
 
+// The dials whose fields are showing a refusal.
+pub var refused = Set<Dial>()
+
 // An Undo is for the design that was current when it was offered, so each swap withdraws it.
 pub var swaps = 0
 
@@ -34,6 +37,12 @@ pub fn unit(quantity: Quantity) -> Unit { quantity.unit(@system) }
 pub fn set_system(system: System) { @system = system }
 
 pub fn set_scenario(scenario: Scenario) { @scenario = scenario }
+
+pub fn reset() { (@scenario, @refused) = (Scenario {}, Set()) }
+
+pub fn set_refused(dial: Dial, is_refused: Bool) {
+  if is_refused { _ = @refused.add(dial) } else { _ = @refused.swap_remove(dial) }
+}
 
 pub fn set_kept(kept: Kept?) { @kept = kept }
 

@@ -6,8 +6,6 @@ import ./click_keeper
 
 // A number field for one dial. A number that's out of range is turned down, with the reason.
 pub view DialField(dial: Dial, label: Str = "") {
-  var is_refused = false
-
   // Whether something has been typed that's yet to be entered.
   var is_typed = false
 
@@ -19,7 +17,8 @@ pub view DialField(dial: Dial, label: Str = "") {
   task forget_entry {
     restart on @shown
 
-    (@is_refused, @is_typed) = (false, false)
+    @is_typed = false
+    state.set_refused(dial, false)
   }
 
   task keep_next_click {
@@ -30,7 +29,7 @@ pub view DialField(dial: Dial, label: Str = "") {
 
   fn enter(typed: F64?) {
     @is_typed = false
-    @is_refused = not (typed is some(number) and take_number(number))
+    state.set_refused(dial, not (typed is some(number) and take_number(number)))
   }
 
   // What's shown may be rounded, so typing it again mustn't move what's kept. But a humidity has
@@ -64,7 +63,7 @@ pub view DialField(dial: Dial, label: Str = "") {
       />
       <span class="muted">{@unit.symbol}</span>
     </div>
-    if @is_refused {
+    if state.refused.has(dial) {
       <small class="danger" role="alert">{range_of(dial, @unit)}</small>
     }
   </label>
