@@ -30,8 +30,9 @@ pub helper finger_drag(on.start, on.move: PointerEvent, on.end, on.cancel) {
     document.on_pointermove(event => move_to(event))
     document.on_pointerup(_ => lift())
 
-    // A touch that only stops a scroll gives no click. By a click, any typed number is entered too.
-    document.on_click(_ => tap())
+    // A tap is known by its click, which comes after any typed number is entered. A touch that
+    // only stops a scroll gives none, and a key's click has a count of 0.
+    document.on_click(event => if event.detail > 0 { tap() })
   }
 
   fn move_to(event: browser.PointerEvent) {

@@ -38,6 +38,8 @@ pub view LimitSlider(name: Str, lowest: Dial, highest: Dial, can_push: Bool) {
 // from the left edge.
 view Thumb(dial: Dial, margin: F64, label: Str, on.slide: Int) {
   var is_under_mouse = false
+
+  // A finger can still reach the browser's thumb, as when the mouse is resting on it.
   var is_touched = false
   var limits_before: Limits? = none
 
