@@ -26,8 +26,8 @@ only been tried in Chromium.
   temperatures may be equal, and so may the two dew points. A screen reader gets the same number and
   unit from a slider as from its field.
 - **On a touch screen,** a swipe that starts mostly up or down only scrolls, and a pinch only zooms.
-  A tap on a slider, the chart or the calendar works as a click does. So does a drag that starts
-  sideways, which may then go any way, and is taken back if a second finger lands.
+  A tap on a slider, the chart or the calendar works as a click does. A drag has to start sideways,
+  and may then go any way. It's taken back if a second finger lands.
 - **Try a whole year.** Open your site's EPW weather file, or pick one of six made-up climates, to
   get hours, water and chilling by mode. Pick any hour of the calendar to see it on the chart.
   A file sets the air pressure to its mean, and the year warns you while it's at any other.
@@ -43,6 +43,12 @@ only been tried in Chromium.
 - **Share it.** The address holds the inputs and the kept design, so a link or a bookmark brings
   them back. It doesn't hold a weather file. If a link's limits on humidity are under a point apart,
   the lowest is put a point under the highest, or the range becomes 0 to 1%, and the page says so.
+
+These must always hold:
+
+- Scrolling or zooming never changes an input.
+- A valid number that's typed is taken, even if its field already showed it, and the click that
+  follows isn't lost.
 
 ## Limits
 
@@ -264,6 +270,8 @@ These are only tested:
 - The airflow in cubic meters, the evaporator's effectiveness, the figures per kilowatt-hour, the
   units, and reading links and EPW files. The EPW files in the tests are generated, and no published
   one was to hand.
+- Typing, clicks, swipes and pinches. Touch is emulated in Chromium, and no real phone or pen has
+  been tried. That a touch which only stops a scroll picks nothing was checked by hand.
 - All that's drawn. Page tests read back the figures, the tables, the chart, the diagram and the
   calendar. They measure that the diagram's figures show whole, with long ones in smaller type,
   that the fog's label keeps clear of the chart's legend, and that the bill fits a phone.
@@ -274,7 +282,8 @@ In site/src, rules/ has the physics and the decision, with no page in it. Start 
 rules/control.stet. rules/sweep.stet finds the same modes for a whole row of the chart at once, so a
 change to which mode is chosen has to be made there too, or the proof fails. chart/ has the chart's
 geometry, year/ the hourly weather and the bill, and views/ the markup, with a style sheet beside
-each file. state.stet holds the inputs and the kept design.
+each file. state.stet holds the inputs and the kept design. Anything that a finger can drag goes
+through views/finger.stet, which tells that from a scroll or a pinch.
 
 The page uses Stet's look, icons, data_table, toasts and uploads' file button. It leaves
 range_slider, whose thumbs can't push each other or announce anything but a bare whole number. It
